@@ -1,0 +1,4 @@
+// A product-matrix regenerating code, which replaces a lost share by downloading only one share's
+// worth of bytes.
+
+pub module
