@@ -2,3 +2,13 @@
 // worth of bytes.
 
 pub module
+
+import ./src/code as codes
+import ./src/problem
+
+pub type BlockSize = codes.BlockSize
+
+pub type Count = codes.Count
+
+pub type Code = codes.Code
+pub type Problem = problem.Problem

@@ -1,0 +1,103 @@
+// A code's parameters and its mathematics, which is the minimum-bandwidth product-matrix code of
+// Rashmi, Shah and Kumar (2011). Their n, k and d are `libraries`, `needed` and `helpers`.
+//
+// The data fills a symmetric d by d matrix M, apart from a corner that stays zero:
+//
+//     0 1 2 3     With k = 2 and d = 4, the matrix holds 7 entries of data.
+//     1 4 5 6
+//     2 5 . .
+//     3 6 . .
+//
+// Each library has a row of d weights, and stores the d entries of weights * M. An entry is a whole
+// block of bytes, so one *stripe* of the collection is as many matrices as a block has bytes.
+import ./blocks { lanes, max_width }
+import ./field
+import ./matrix { Row }
+import ./problem { Problem }
+
+// Each library needs a byte of its own as its point on a polynomial.
+const max_libraries = 256
+
+// By default, a stream's buffer is about this large, so that it stays in a core's cache.
+const buffer_goal = 1 << 20
+
+pub type Count = Int where 1 <= it <= max_libraries
+pub type BlockSize = Int where 1 <= it <= max_width
+
+pub type Code {
+  pub readonly libraries: Count,
+  pub readonly needed: Count,
+  pub readonly helpers: Count,
+  pub readonly block_size: BlockSize,
+} where needed <= helpers < libraries
+
+pub Code is Equal
+
+// A code with a share for each of `libraries`, of which any `needed` restore the collection, and
+// any `helpers` rebuild another. A block size is fastest if it's a multiple of 256.
+pub fn Code.new(libraries: Int, needed: Int, helpers: Int, block_size: Int? = none) -> Code
+    fails Problem {
+  if not (1 <= needed <= helpers < libraries <= max_libraries) { fail :impossible_code }
+  size = block_size else default_block_size(needed, helpers)
+  if not (1 <= size <= max_width) { fail :bad_block_size(size) }
+  Code { libraries, needed, helpers, block_size: size }
+}
+
+// Restoring has the largest buffer, which holds a stripe's data and `needed` shares of it.
+fn default_block_size(needed: Count, helpers: Count) -> Int {
+  blocks = entries_in_rows(needed, helpers) + needed * helpers
+  max(buffer_goal / blocks / lanes, 1) * lanes
+}
+
+// How many entries the first rows of a matrix have on or above its diagonal.
+fn entries_in_rows(rows: Int, columns: Int) -> Int { rows * columns - rows * (rows - 1) / 2 }
+
+// How many blocks of the collection a stripe holds.
+pub fn Code.data_blocks(self) -> Int { entries_in_rows(@needed, @helpers) }
+
+// How many bytes each helper sends for a repair, given the size of the collection.
+pub fn Code.sliver_size(self, collection_size: Size) -> Size {
+  collection_size.ceil_div(@data_blocks())
+}
+
+// How many bytes each library stores, given the size of the collection.
+pub fn Code.share_size(self, collection_size: Size) -> Int {
+  @helpers * @sliver_size(collection_size)
+}
+
+// The positions in a stripe of the blocks in one column of M, from the top, without the zero
+// corner. Since M is symmetric, that's a row too.
+pub fn column_blocks(code: Code, column: Int) -> List<u32> {
+  height = if column < code.needed { code.helpers } else { code.needed }
+  List.filled_by(height, row => {
+    (top, right) = (min(row, column), max(row, column))
+    u32(entries_in_rows(top, code.helpers) + right - top)
+  })
+}
+
+// A library's weights are the values of d polynomials at its number. The first k polynomials span
+// those of degree below k, and all d span those of degree below d. So, as with the paper's
+// Vandermonde matrix, any d rows are independent, and so are the first k columns of any k rows.
+// Unlike with that matrix, the first k libraries get unit rows, and so hold the data as it is.
+pub fn weights_of(code: Code, library: Int) -> Row {
+  List.filled_by(code.helpers, node => {
+    lagrange_basis(
+      if node < code.needed { code.needed } else { code.helpers },
+      u8(node),
+      u8(library),
+    )
+  })
+}
+
+// The value at x of the lowest polynomial that's 1 at `node`, and 0 at the other bytes below
+// `nodes`.
+fn lagrange_basis(nodes: Count, node: u8, x: u8) -> u8 {
+  var above: u8 = 1, below: u8 = 1
+  for other in 0..nodes {
+    if other == node { continue }
+    above = field.products[x ^ u8(other)].times(above)
+    below = field.products[node ^ u8(other)].times(below)
+  }
+
+  field.multiply(above, field.inverse(below))
+}
