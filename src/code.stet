@@ -10,6 +10,7 @@
 //
 // Each library has a row of d weights, and stores the d entries of weights * M. An entry is a whole
 // block of bytes, so one *stripe* of the collection is as many matrices as a block has bytes.
+import json { Json }
 import ./blocks { lanes, max_width }
 import ./field
 import ./matrix { Row }
@@ -31,7 +32,7 @@ pub type Code {
   pub readonly block_size: BlockSize,
 } where needed <= helpers < libraries
 
-pub Code is Equal
+pub Code is Equal, Json
 
 // A code with a share for each of `libraries`, of which any `needed` restore the collection, and
 // any `helpers` rebuild another. A block size is fastest if it's a multiple of 256.

@@ -1,0 +1,72 @@
+import crc
+import json
+import random
+import regenerating { Code, Manifest }
+import ./memory { Consortium, any_consortium, noise, read_at }
+import ./plain
+
+fn expect_plain_shares(consortium: Consortium) {
+  manifest = consortium.manifest
+  code = manifest.code
+  expect manifest.size == consortium.collection.size
+  expect manifest.checksum == crc.crc32c(0, consortium.collection)
+  for library, share in consortium.shares {
+    expect share
+      == plain.share(code.needed, code.helpers, code.block_size, library, consortium.collection)
+    expect share.size == manifest.share_size()
+    expect manifest.share_checksums[library] == crc.crc32c(0, share)
+  }
+}
+
+// Shares are kept for decades, so a change to these bytes is a change of format.
+test "a small collection has the shares that were worked out by hand" {
+  // The matrix is [[1, 2], [2, 4]], and library x has the weights [x ^ 1, x].
+  consortium = Consortium.new(Code.new(4, 2, 2), [1, 2, 4])
+  expect consortium.shares == [[1, 2], [2, 4], [7, 14], [4, 8]]
+}
+
+test "every size up to three stripes is encoded as the plain version does it" {
+  code = Code.new(5, 2, 3, block_size: 3)
+  for size in 0..=45 { expect_plain_shares(Consortium.new(code, noise(size))) }
+}
+
+test "any code is encoded as the plain version does it" (seed: u32) {
+  var rng = random.new(seed)
+  expect_plain_shares(any_consortium(edit rng))
+}
+
+test "a source isn't read again once it has ended" {
+  collection = noise(each(0, 7, 15, 16))
+  var ends = 0
+  _ = regenerating.encode(
+    Code.new(5, 2, 3, block_size: 3),
+    (at, edit into) => {
+      if at == collection.size { ends += 1 }
+      read_at(collection, at, edit into)
+    },
+    (_, _) => {},
+  )
+
+  expect ends == 1
+}
+
+data DiskFull { library: Int }
+
+test "a sink's failure reaches the caller" {
+  expect regenerating.encode(
+    Code.new(5, 2, 3),
+    (at, edit into) => read_at("folio", at, edit into),
+    (library, _) => if library == 3 { fail DiskFull { library } },
+  ) fails DiskFull { library: 3 }
+}
+
+test "a manifest is saved as JSON, and an impossible one isn't read" {
+  manifest = Consortium.new(Code.new(3, 1, 2, block_size: 4), "").manifest
+  saved = json.encode(manifest)
+  expect saved
+    == `{"code":{"libraries":3,"needed":1,"helpers":2,"block_size":4},`
+      + `"size":0,"checksum":0,"share_checksums":[0,0,0]}`
+  expect json.decode<Manifest>(saved) == manifest
+  expect json.try_decode<Manifest>(saved.replace(`"helpers":2`, `"helpers":3`)) is none
+  expect json.try_decode<Manifest>(saved.replace("[0,0,0]", "[0,0]")) is none
+}

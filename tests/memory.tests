@@ -1,0 +1,39 @@
+// A consortium whose shares are kept in memory.
+import random
+import regenerating { Code, Manifest }
+
+pub data Consortium { collection: List<u8>, manifest: Manifest, shares: List<List<u8>> }
+
+// A source that gives at most 1,000 bytes at once, as a socket might.
+pub fn read_at(bytes: [u8], at: Int, edit into: [u8]) -> Int {
+  count = min(min(into.size, bytes.size - at), 1000)
+  into[..count].copy_from(bytes[at..at + count])
+  count
+}
+
+pub fn Consortium.new(code: Code, collection: [u8]) -> Consortium {
+  var shares = List.filled(code.libraries, List<u8>())
+  manifest = regenerating.encode(
+    code,
+    (at, edit into) => read_at(collection, at, edit into),
+    (library, bytes) => shares[library].extend(bytes),
+  )
+
+  Consortium { collection, manifest, shares }
+}
+
+pub fn noise(size: Size) -> List<u8> {
+  var rng = random.new(size)
+  rng.bytes(size)
+}
+
+// Any code of up to 12 libraries, with up to three stripes of data. Some have blocks that are wide
+// enough for vectors.
+pub fn any_consortium(edit rng: random.Rng) -> Consortium {
+  libraries = rng.between(2, 12)
+  helpers = rng.between(1, libraries - 1)
+  block_size = if rng.chance(0.2) { rng.between(256, 300) } else { rng.between(1, 9) }
+  code = Code.new(libraries, rng.between(1, helpers), helpers, block_size)
+  size = rng.between(0, 3 * code.data_blocks() * block_size)
+  Consortium.new(code, rng.bytes(size))
+}
