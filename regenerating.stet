@@ -9,11 +9,12 @@
 
 pub module
 
-part encoding
+part encoding, restoring
 
 import ./src/blocks { Blocks }
 import ./src/code as codes { column_blocks, weights_of }
 import ./src/manifest as manifests
+import ./src/matrix { Row }
 import ./src/problem
 import ./src/stream { Stream }
 
@@ -22,3 +23,26 @@ pub type Count = codes.Count
 pub type BlockSize = codes.BlockSize
 pub type Manifest = manifests.Manifest
 pub type Problem = problem.Problem
+
+// Calls `visit` once for each of a collection's stripes, with the same buffer of `count` blocks,
+// which are as wide as that stripe's.
+fn each_stripe<E>(manifest: Manifest, count: Size, visit: fn(edit Blocks) fails E) fails E {
+  var left = manifest.sliver_size()
+  var blocks = Blocks.new(count, min(left, manifest.code.block_size))
+  while left > 0 {
+    decreases left
+
+    width = min(left, manifest.code.block_size)
+    blocks.narrow(width)
+    visit(edit blocks)
+    left -= width
+  }
+}
+
+fn check_library(code: Code, library: Int) fails Problem {
+  if not (0 <= library < code.libraries) { fail :no_such_library(library) }
+}
+
+fn check_share(manifest: Manifest, library: Int, share: Stream) fails Problem {
+  if share.checksum != manifest.share_checksums[library] { fail :damaged_share(library) }
+}

@@ -1,10 +1,24 @@
-pub type Problem = impossible_code | bad_block_size(Int)
+pub type Problem =
+  | impossible_code
+  | bad_block_size(Int)
+  | no_such_library(Int)
+  | repeated_library(Int)
+  | too_few_shares(given: Int, needed: Int)
+  | short_share(Int)
+  | damaged_share(Int)
+  | wrong_manifest
 
 pub Problem is Shown {
   fn text(self) -> Text {
     match self {
       :impossible_code => "a code needs 1 <= needed <= helpers < libraries <= 256"
       :bad_block_size(size) => "block_size is {size}, and must be from 1 byte to 16 MiB"
+      :no_such_library(library) => "there's no library {library}"
+      :repeated_library(library) => "library {library} is listed twice"
+      :too_few_shares(given, needed) => "restoring needs {needed} shares, and was given {given}"
+      :short_share(library) => "library {library}'s share ends early"
+      :damaged_share(library) => "library {library}'s share doesn't match its checksum"
+      :wrong_manifest => "the shares match their checksums, but the collection doesn't"
     }
   }
 }

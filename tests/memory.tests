@@ -37,3 +37,32 @@ pub fn any_consortium(edit rng: random.Rng) -> Consortium {
   size = rng.between(0, 3 * code.data_blocks() * block_size)
   Consortium.new(code, rng.bytes(size))
 }
+
+pub fn Consortium.restore(self, libraries: [Int]) -> List<u8> {
+  var restored = List<u8>()
+  regenerating.restore(
+    @manifest,
+    libraries,
+    (library, at, edit into) => read_at(@shares[library], at, edit into),
+    bytes => restored.extend(bytes),
+  )
+
+  restored
+}
+
+// Every way to pick `count` of the numbers below `limit`.
+pub fn subsets(limit: Int, count: Int) -> List<List<Int>> {
+  var found = List<List<Int>>()
+  for set in 0..1 << limit {
+    members = List.filled_by(limit, at => at).filter(at => (set >> at) & 1 == 1)
+    if members.size == count { found.push(members) }
+  }
+
+  found
+}
+
+pub fn shuffled(edit rng: random.Rng, limit: Size) -> List<Int> {
+  var numbers = List.filled_by(limit, at => at)
+  rng.shuffle(edit numbers)
+  numbers
+}

@@ -1,0 +1,84 @@
+part of regenerating
+
+// Reads shares by `source(library, offset, edit into)`, and writes the collection by `sink(bytes)`.
+// It reads the first `needed` of the libraries, and is quickest if their numbers are below
+// `needed`.
+//
+// Damage is only found at the end, so throw away what was written if the call fails.
+pub fn restore<E>(
+  manifest: Manifest,
+  libraries: [Int],
+  source: fn(Int, Int, edit [u8]) -> Int fails E,
+  sink: fn([u8]) fails E,
+) fails E | Problem {
+  code = manifest.code
+  for at, library in libraries {
+    check_library(code, library)
+    if libraries[..at].has(library) { fail Problem.repeated_library(library) }
+  }
+
+  if libraries.size < code.needed {
+    fail Problem.too_few_shares(given: libraries.size, needed: code.needed)
+  }
+
+  chosen = libraries[..code.needed]
+  solver = Solver.new(code, chosen)
+  data_blocks = code.data_blocks()
+  var collection = Stream.new(), shares = List.filled(code.needed, Stream.new())
+  each_stripe(manifest, data_blocks + code.needed * code.helpers, (edit blocks) => {
+    for slot, library in chosen {
+      edit share = blocks.span(data_blocks + slot * code.helpers, code.helpers)
+      filled = shares[slot].fill(edit share, (at, edit into) => source(library, at, edit into))
+      if filled < share.size { fail Problem.short_share(library) }
+    }
+
+    solver.solve(edit blocks)
+
+    // This leaves out the last stripe's padding.
+    bytes = blocks.span(0, data_blocks).first_items(manifest.size - collection.size)
+    collection.record(bytes)
+    sink(bytes)
+  })
+
+  for slot, library in chosen { check_share(manifest, library, shares[slot]) }
+  if collection.checksum != manifest.checksum { fail Problem.wrong_manifest }
+}
+
+// Recovers a stripe's data, in a buffer that has room for it and then holds the chosen shares.
+type Solver { weights: List<Row>, columns: List<Column> }
+
+// The blocks that are known about one column of the matrix, and those to be worked out from them.
+type Column { known: List<u32>, unknown: List<u32> }
+
+// A column has d entries, and the shares give k equations for them. The other d - k equations say
+// what its bottom entries are. Those are zero in the columns on the right, and once these are
+// solved, symmetry gives them for the columns on the left.
+fn Solver.new(code: Code, chosen: [Int]) -> Solver {
+  (k, d) = (code.needed, code.helpers)
+  equations = List.filled_by(d, at => {
+    if at < k { weights_of(code, chosen[at]) } else { matrix.unit_row(d, at) }
+  })
+
+  var columns = List<Column>()
+  for column in reverse 0..d {
+    entries = column_blocks(code, column)
+    var known = List.filled_by(k, slot => u32(code.data_blocks() + slot * d + column))
+    known.extend(entries[k..])
+
+    // The entries below the diagonal belong to another column too.
+    columns.push(Column { known, unknown: copy entries[..min(column + 1, k)] })
+  }
+
+  weights = matrix.inverse(equations) else panic("any k libraries' weights are independent")
+  Solver { weights, columns }
+}
+
+fn Solver.solve(self, edit blocks: Blocks) {
+  claim never allocates
+
+  for column in @columns {
+    for row, target in column.unknown {
+      blocks.combine(target, @weights[row][..column.known.size], column.known)
+    }
+  }
+}

@@ -1,0 +1,91 @@
+import random
+import regenerating { Code, Problem }
+import ./memory { Consortium, any_consortium, noise, read_at, shuffled, subsets }
+
+fn sample() -> Consortium { Consortium.new(Code.new(5, 2, 3, block_size: 3), noise(37)) }
+
+test "every set of shares restores the collection, in every code of up to 7 libraries" {
+  libraries = each(2..=7)
+  for helpers in 1..libraries {
+    for needed in 1..=helpers {
+      code = Code.new(libraries, needed, helpers, block_size: 2)
+      consortium = Consortium.new(code, noise(3 * code.data_blocks() - 1))
+      for set in subsets(libraries, needed) {
+        expect consortium.restore(set) == consortium.collection
+      }
+    }
+  }
+}
+
+test "every size up to three stripes is restored" {
+  code = Code.new(5, 2, 3, block_size: 3)
+  for size in 0..=45 {
+    expect Consortium.new(code, noise(size)).restore([4, 2]) == noise(size)
+  }
+}
+
+test "any code restores from shares in any order" (seed: u32) {
+  var rng = random.new(seed)
+  consortium = any_consortium(edit rng)
+  expect consortium.restore(shuffled(edit rng, consortium.manifest.code.libraries))
+    == consortium.collection
+}
+
+test "the highest library numbers work" {
+  consortium = Consortium.new(Code.new(256, 3, 5), noise(100))
+  expect consortium.restore([255, 128, 254]) == consortium.collection
+}
+
+test "spare shares aren't read" {
+  var consortium = sample()
+  consortium.shares[0] = []
+  expect consortium.restore([3, 1, 0]) == consortium.collection
+}
+
+test "a bad list of libraries is refused" {
+  expect sample().restore([]) fails Problem.too_few_shares(0, 2)
+  expect sample().restore([1]) fails Problem.too_few_shares(1, 2)
+  expect sample().restore([1, 1]) fails Problem.repeated_library(1)
+  expect sample().restore([1, 5]) fails Problem.no_such_library(5)
+  expect sample().restore([-1, 2]) fails Problem.no_such_library(-1)
+}
+
+test "a share with any byte damaged, or cut at any byte, is named" {
+  good = sample()
+  for at in 0..good.manifest.share_size() {
+    var bad = copy good
+    bad.shares[3][at] ^= 0x10
+    expect bad.restore([0, 3]) fails Problem.damaged_share(3)
+    bad.shares[3].truncate(at)
+    expect bad.restore([0, 3]) fails Problem.short_share(3)
+  }
+}
+
+test "a mislabeled share is named" {
+  var consortium = sample()
+  consortium.shares.swap(2, 4)
+  expect consortium.restore([1, 2]) fails Problem.damaged_share(2)
+}
+
+test "a manifest with the wrong size or block size is noticed" {
+  var longer = sample(), wider = sample()
+  longer.manifest.size += 1
+  expect longer.restore([1, 2]) fails Problem.wrong_manifest
+  wider.manifest.code = Code.new(5, 2, 3, block_size: 4)
+  expect wider.restore([1, 2]) fails Problem.wrong_manifest
+}
+
+data Offline { library: Int }
+
+test "a source's failure reaches the caller" {
+  consortium = sample()
+  expect regenerating.restore(
+    consortium.manifest,
+    [0, 4],
+    (library, at, edit into) => {
+      if library == 4 and at > 0 { fail Offline { library } }
+      read_at(consortium.shares[library], at, edit into)
+    },
+    _ => {},
+  ) fails Offline { library: 4 }
+}
