@@ -4,6 +4,8 @@ pub type Problem =
   | no_such_library(Int)
   | repeated_library(Int)
   | too_few_shares(given: Int, needed: Int)
+  | wrong_cost_count(given: Int, libraries: Int)
+  | too_few_helpers(available: Int, needed: Int)
   | short_share(Int)
   | damaged_share(Int)
   | wrong_manifest
@@ -16,6 +18,8 @@ pub Problem is Shown {
       :no_such_library(library) => "there's no library {library}"
       :repeated_library(library) => "library {library} is listed twice"
       :too_few_shares(given, needed) => "restoring needs {needed} shares, and was given {given}"
+      :wrong_cost_count(given, libraries) => "there are {given} costs for {libraries} libraries"
+      :too_few_helpers(available, needed) => "a repair needs {needed} helpers, and has {available}"
       :short_share(library) => "library {library}'s share ends early"
       :damaged_share(library) => "library {library}'s share doesn't match its checksum"
       :wrong_manifest => "the shares match their checksums, but the collection doesn't"

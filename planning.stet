@@ -1,0 +1,126 @@
+part of regenerating
+
+// Which libraries are to help rebuild a lost share, cheapest first. Only `plan_repair` makes one.
+pub type Repair {
+  pub readonly manifest: Manifest,
+  pub readonly lost: Int,
+  pub readonly helpers: List<Int>,
+}
+
+// Chooses the cheapest helpers. `costs` has an entry for each library, which is none if it's
+// unavailable. The lost library's entry is ignored, and a tie goes to the lower number.
+pub fn plan_repair(manifest: Manifest, lost: Int, costs: [Int?]) -> Repair fails Problem {
+  spec code = manifest.code
+
+  // A repair is refused only if the question makes no sense, or too few libraries can help.
+  claim succeeds
+    == (0 <= lost < code.libraries
+      and costs.size == code.libraries
+      and range_list(0, costs.size).count(library => library != lost and costs[library] is not none)
+        >= code.helpers)
+
+  // It has the right number of different helpers, and each is available and isn't the lost one.
+  claim if succeeds {
+    result.manifest == manifest and result.lost == lost and result.helpers.size == code.helpers
+  }
+
+  claim if succeeds {
+    every at, helper in result.helpers {
+      0 <= helper < costs.size
+        and helper != lost
+        and costs[helper] is not none
+        and every earlier in 0..at { result.helpers[earlier] != helper }
+    }
+  }
+
+  // Any available library that's cheaper than a helper is a helper too.
+  claim if succeeds {
+    every helper in result.helpers {
+      every other, offer in costs {
+        if other != lost and offer is some(cost) and costs[helper] is some(paid) and cost < paid {
+          result.helpers.has(other)
+        }
+      }
+    }
+  }
+
+  (libraries, needed) = (manifest.code.libraries, manifest.code.helpers)
+  check_library(manifest.code, lost)
+  if costs.size != libraries {
+    fail :wrong_cost_count(given: costs.size, libraries: libraries)
+  }
+
+  offers = available(lost, costs)
+  if offers.size < needed {
+    fail :too_few_helpers(available: offers.size, needed: needed)
+  }
+
+  Repair { manifest, lost, helpers: cheapest(offers, needed) }
+}
+
+type Offer { library: Int, cost: Int }
+
+fn available(lost: Int, costs: [Int?]) -> List<Offer> {
+  claim result.size
+    == range_list(0, costs.size).count(library => library != lost and costs[library] is not none)
+  claim every offer in result {
+    0 <= offer.library < costs.size and offer.library != lost and costs[offer.library] == offer.cost
+  }
+
+  claim every library, cost in costs {
+    if library != lost and cost is not none {
+      any offer in result { offer.library == library }
+    }
+  }
+
+  claim are_different(result)
+
+  var offers = List<Offer>()
+  for library, entry in costs {
+    invariant offers.size
+      == range_list(0, library).count(other => other != lost and costs[other] is not none)
+    invariant every offer in offers {
+      0 <= offer.library < library and offer.library != lost and costs[offer.library] == offer.cost
+    }
+
+    invariant every other in 0..library {
+      if other != lost and costs[other] is not none {
+        any offer in offers { offer.library == other }
+      }
+    }
+
+    invariant are_different(offers)
+
+    if library != lost and entry is some(cost) { offers.push(Offer { library, cost }) }
+  }
+
+  offers
+}
+
+fn cheapest(offers: [Offer], count: Size) -> List<Int> {
+  require count <= offers.size
+  proved require are_different(offers)
+  claim result.size == count
+  claim every at in 0..count {
+    every earlier in 0..at { result[earlier] != result[at] }
+  }
+
+  claim every helper in result {
+    any chosen in offers {
+      chosen.library == helper and every other in offers {
+        if other.cost < chosen.cost { result.has(other.library) }
+      }
+    }
+  }
+
+  ranked = offers.sorted_by(offer => offer.cost)
+  proof permutation_all_pairs(ranked, offers, (a, b) => a.library != b.library)
+  proof permutation_has_same_items(ranked, offers)
+  ranked[..count].map(offer => offer.library)
+}
+
+spec fn are_different(offers: [Offer]) -> Bool {
+  every at in 0..offers.size {
+    every earlier in 0..at { offers[earlier].library != offers[at].library }
+  }
+}
