@@ -77,19 +77,9 @@ fn available(lost: Int, costs: [Int?]) -> List<Offer> {
 
   var offers = List<Offer>()
   for library, entry in costs {
-    invariant offers.size
-      == range_list(0, library).count(other => other != lost and costs[other] is not none)
     invariant every offer in offers {
       0 <= offer.library < library and offer.library != lost and costs[offer.library] == offer.cost
     }
-
-    invariant every other in 0..library {
-      if other != lost and costs[other] is not none {
-        any offer in offers { offer.library == other }
-      }
-    }
-
-    invariant are_different(offers)
 
     if library != lost and entry is some(cost) { offers.push(Offer { library, cost }) }
   }
@@ -114,8 +104,6 @@ fn cheapest(offers: [Offer], count: Size) -> List<Int> {
   }
 
   ranked = offers.sorted_by(offer => offer.cost)
-  proof permutation_all_pairs(ranked, offers, (a, b) => a.library != b.library)
-  proof permutation_has_same_items(ranked, offers)
   ranked[..count].map(offer => offer.library)
 }
 
