@@ -9,7 +9,7 @@
 
 pub module
 
-part encoding, restoring, planning
+part encoding, restoring, planning, repairing
 
 import ./src/blocks { Blocks }
 import ./src/code as codes { column_blocks, weights_of }

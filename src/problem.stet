@@ -8,6 +8,8 @@ pub type Problem =
   | too_few_helpers(available: Int, needed: Int)
   | short_share(Int)
   | damaged_share(Int)
+  | short_sliver(Int)
+  | damaged_sliver
   | wrong_manifest
 
 pub Problem is Shown {
@@ -16,12 +18,14 @@ pub Problem is Shown {
       :impossible_code => "a code needs 1 <= needed <= helpers < libraries <= 256"
       :bad_block_size(size) => "block_size is {size}, and must be from 1 byte to 16 MiB"
       :no_such_library(library) => "there's no library {library}"
-      :repeated_library(library) => "library {library} is listed twice"
+      :repeated_library(library) => "library {library} is given twice"
       :too_few_shares(given, needed) => "restoring needs {needed} shares, and was given {given}"
       :wrong_cost_count(given, libraries) => "there are {given} costs for {libraries} libraries"
       :too_few_helpers(available, needed) => "a repair needs {needed} helpers, and has {available}"
       :short_share(library) => "library {library}'s share ends early"
       :damaged_share(library) => "library {library}'s share doesn't match its checksum"
+      :short_sliver(helper) => "library {helper}'s sliver ends early"
+      :damaged_sliver => "the rebuilt share doesn't match its checksum, so a sliver is wrong"
       :wrong_manifest => "the shares match their checksums, but the collection doesn't"
     }
   }

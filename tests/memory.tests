@@ -1,6 +1,6 @@
 // A consortium whose shares are kept in memory.
 import random
-import regenerating { Code, Manifest }
+import regenerating { Code, Manifest, Repair }
 
 pub data Consortium { collection: List<u8>, manifest: Manifest, shares: List<List<u8>> }
 
@@ -48,6 +48,45 @@ pub fn Consortium.restore(self, libraries: [Int]) -> List<u8> {
   )
 
   restored
+}
+
+// Plans a repair for which only these libraries are available.
+pub fn Consortium.plan(self, lost: Int, available: [Int]) -> Repair {
+  regenerating.plan_repair(
+    @manifest,
+    lost,
+    List.filled_by(@shares.size, library => available.find(library)),
+  )
+}
+
+pub fn Consortium.sliver(self, helper: Int, lost: Int) -> List<u8> {
+  var sliver = List<u8>()
+  regenerating.make_sliver(
+    @manifest,
+    helper,
+    lost,
+    (at, edit into) => read_at(@shares[helper], at, edit into),
+    bytes => sliver.extend(bytes),
+  )
+
+  sliver
+}
+
+pub fn Consortium.slivers(self, repair: Repair) -> Map<Int, List<u8>> {
+  var slivers = Map<Int, List<u8>>()
+  for helper in repair.helpers { slivers[helper] = @sliver(helper, repair.lost) }
+  slivers
+}
+
+pub fn rebuild(repair: Repair, slivers: Map<Int, List<u8>>) -> List<u8> {
+  var share = List<u8>()
+  regenerating.rebuild(
+    repair,
+    (helper, at, edit into) => read_at(slivers[helper], at, edit into),
+    bytes => share.extend(bytes),
+  )
+
+  share
 }
 
 // Every way to pick `count` of the numbers below `limit`.
