@@ -1,0 +1,66 @@
+// Runs the built package on more data, and on larger codes, than the other tests have time for.
+import random
+import regenerating { Code }
+
+data Mismatch { what: Text }
+
+fn read_at(bytes: [u8], at: Int, edit into: [u8]) -> Int {
+  count = min(into.size, bytes.size - at)
+  into[..count].copy_from(bytes[at..at + count])
+  count
+}
+
+// Loses the last share and rebuilds it, and then restores from the last shares, which aren't plain
+// copies of the data.
+fn round_trip(code: Code, size: Size) {
+  var rng = random.new(size)
+  collection = rng.bytes(size)
+  var shares = List.filled(code.libraries, List<u8>())
+  manifest = regenerating.encode(
+    code,
+    (at, edit into) => read_at(collection, at, edit into),
+    (library, bytes) => shares[library].extend(bytes),
+  )
+
+  lost = code.libraries - 1
+  repair = regenerating.plan_repair(
+    manifest,
+    lost,
+    List.filled_by(code.libraries, _ => some(rng.below(100))),
+  )
+  var slivers = List.filled(code.libraries, List<u8>()), rebuilt = List<u8>()
+  for helper in repair.helpers {
+    regenerating.make_sliver(
+      manifest,
+      helper,
+      lost,
+      (at, edit into) => read_at(shares[helper], at, edit into),
+      bytes => slivers[helper].extend(bytes),
+    )
+  }
+
+  regenerating.rebuild(
+    repair,
+    (helper, at, edit into) => read_at(slivers[helper], at, edit into),
+    bytes => rebuilt.extend(bytes),
+  )
+  if rebuilt != shares[lost] { fail Mismatch { what: "the rebuilt share" } }
+  if slivers.sum(sliver => sliver.size) != rebuilt.size { fail Mismatch { what: "the payload" } }
+
+  var restored = List<u8>()
+  regenerating.restore(
+    manifest,
+    List.filled_by(code.needed, at => lost - at),
+    (library, at, edit into) => read_at(shares[library], at, edit into),
+    bytes => restored.extend(bytes),
+  )
+  if restored != collection { fail Mismatch { what: "the restored collection" } }
+}
+
+fn main() {
+  round_trip(Code.new(10, 6, 8), 100_000_001)
+  round_trip(Code.new(256, 255, 255), 9_000_001)
+  round_trip(Code.new(256, 128, 255), 7_000_001)
+  round_trip(Code.new(256, 1, 255), 100_001)
+  round_trip(Code.new(3, 2, 2, block_size: 1 << 24), 60_000_001)
+}
