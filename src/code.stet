@@ -54,10 +54,18 @@ fn default_block_size(needed: Count, helpers: Count) -> Int {
 fn entries_in_rows(rows: Int, columns: Int) -> Int { rows * columns - rows * (rows - 1) / 2 }
 
 // How many blocks of the collection a stripe holds.
-pub fn Code.data_blocks(self) -> Int { entries_in_rows(@needed, @helpers) }
+pub fn Code.data_blocks(self) -> Int {
+  // This is the paper's count: a symmetric k by k block, and a k by d - k block beside it.
+  claim result == @needed * (@needed + 1) / 2 + @needed * (@helpers - @needed)
+
+  entries_in_rows(@needed, @helpers)
+}
 
 // How many bytes each helper sends for a repair, given the size of the collection.
 pub fn Code.sliver_size(self, collection_size: Size) -> Size {
+  // There's room for every byte, and less than one matrix of padding.
+  claim collection_size <= result * @data_blocks() < collection_size + @data_blocks()
+
   collection_size.ceil_div(@data_blocks())
 }
 

@@ -49,3 +49,11 @@ fn all_products() -> [Products; 256] {
 }
 
 pub inline fn Products.times(self, byte: u8) -> u8 { @low[byte & 15] ^ @high[byte >> 4] }
+
+pub proof fn is_a_field(a: u8, b: u8, c: u8) {
+  claim multiply(a, 1) == a
+  claim multiply(a, b) == multiply(b, a) by bits
+  claim multiply(a, b ^ c) == multiply(a, b) ^ multiply(a, c) by bits
+  claim multiply(a, multiply(b, c)) == multiply(multiply(a, b), c) by bits
+  claim if a != 0 { multiply(a, inverse(a)) == 1 } by bits
+}
