@@ -43,6 +43,8 @@ pub fn rebuild<E>(
 ) fails E | Problem {
   manifest = repair.manifest
   equations = repair.helpers.map(helper => weights_of(manifest.code, helper))
+
+  // allow(slow-guard): the rows' sizes are checked once for a whole stream.
   weights = matrix.inverse(equations) else panic("any d libraries' weights are independent")
 
   // The buffer holds a block from each helper, and then a stripe of the share.

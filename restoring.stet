@@ -69,6 +69,7 @@ fn Solver.new(code: Code, chosen: [Int]) -> Solver {
     columns.push(Column { known, unknown: copy entries[..min(column + 1, k)] })
   }
 
+  // allow(slow-guard): the rows' sizes are checked once for a whole stream.
   weights = matrix.inverse(equations) else panic("any k libraries' weights are independent")
   Solver { weights, columns }
 }
