@@ -1,2 +1,101 @@
 # regenerating
-A product-matrix regenerating code, which replaces a lost share by downloading only one share's worth of bytes.
+A package that spreads a collection over a consortium's libraries, and replaces a lost share by downloading only one share's worth of bytes. It's the minimum-bandwidth product-matrix code of Rashmi, Shah and Kumar.
+
+A code has three numbers, with `1 <= needed <= helpers < libraries <= 256`. Each library gets a share, any `needed` shares restore the collection, and any `helpers` libraries rebuild another's share, each by sending a *sliver* of its own. Cheap repair costs some storage:
+
+| libraries, needed, helpers | A share, and a repair's download | Ordinary parity's share | Its repair's download |
+|-|-|-|-|
+| 6, 3, 4 | 44% of the collection | 33% | 100% |
+| 10, 6, 8 | 24% | 17% | 100% |
+| 20, 10, 15 | 14% | 10% | 100% |
+
+## Using it
+Add it with `stet add PATH_TO_THIS_FOLDER consortium/regenerating`.
+
+```stet
+import consortium/regenerating { Code }
+
+fn read_at(bytes: [u8], at: Int, edit into: [u8]) -> Int {
+  count = min(into.size, bytes.size - at)
+  into[..count].copy_from(bytes[at..at + count])
+  count
+}
+
+fn main() {
+  collection = "Lots of copies keep stuff safe, but they needn't be whole copies."
+  var shares = List.filled(5, List<u8>())
+  manifest = regenerating.encode(
+    Code.new(libraries: 5, needed: 2, helpers: 3),
+    (at, edit into) => read_at(collection, at, edit into),
+    (library, bytes) => shares[library].extend(bytes),
+  )
+
+  // Library 4 loses its share. The three cheapest of the others each make a sliver.
+  shares[4].clear()
+  repair = regenerating.plan_repair(manifest, lost: 4, costs: [30, 90, 10, 20, none])
+  var slivers = List.filled(5, List<u8>())
+  for helper in repair.helpers {
+    regenerating.make_sliver(
+      manifest,
+      helper,
+      repair.lost,
+      (at, edit into) => read_at(shares[helper], at, edit into),
+      bytes => slivers[helper].extend(bytes),
+    )
+  }
+
+  regenerating.rebuild(
+    repair,
+    (helper, at, edit into) => read_at(slivers[helper], at, edit into),
+    bytes => shares[4].extend(bytes),
+  )
+
+  var restored = List<u8>()
+  regenerating.restore(
+    manifest,
+    [4, 1],
+    (library, at, edit into) => read_at(shares[library], at, edit into),
+    bytes => restored.extend(bytes),
+  )
+
+  Console.print(restored.utf8_lossy())
+}
+```
+
+- **You do the reading and writing.** A source puts some of a stream's next bytes in `into` and returns how many, or 0 at the end. A sink appends. Each stream is read once and in order, so files, pipes and sockets all work.
+- **Keep the manifest with every share.** It has the code, the collection's size and the checksums, and `json.encode` saves it. It's trusted, and its numbers decide how large a buffer is.
+- **If a call fails, throw away what it wrote.** Damage is found by checksum, after the last byte. A failure is your source's or sink's own, or a `Problem`, which names a damaged share's library.
+- **If a helper drops out,** plan again with `none` as its cost. The other slivers are still good. If too few helpers are left, but `needed` shares are, restore the collection and encode it again with the manifest's code.
+
+demo/main.stet does all this with files:
+
+    stet build demo/main.stet -o tmp/demo && tmp/demo SPEC.md
+
+## Speed and memory
+Each call has one buffer, of at most `helpers * (2 * needed + 1)` blocks. By default that's about 1 MiB, and up to 25 MB for the largest codes. `Code.new` takes another `block_size`. The demo used under 15 MB on a file of 4.4 GB.
+
+These are GB/s on one core of a Xeon with AVX-512, from bench/main.stet on 1 GiB in memory, with checksums. The first two columns count the collection's bytes, and the others count a share's.
+
+| libraries, needed, helpers | Encode | Restore, from the last shares | Make a sliver | Rebuild |
+|-|-|-|-|-|
+| 6, 3, 4 | 3.0 | 3.4 | 5.6 | 5.6 |
+| 10, 6, 8 | 2.8 | 3.3 | 5.7 | 3.8 |
+| 20, 10, 15 | 1.6 | 2.0 | 6.2 | 2.5 |
+
+## The format
+With k for `needed` and d for `helpers`, the collection is cut into stripes of B = k(k + 1)/2 + k(d − k) blocks. The last stripe has the narrowest blocks that hold what's left, and is padded with zeros. A stripe's blocks fill the first k rows of a symmetric d × d matrix M, each from its diagonal on, and the remaining corner is zero.
+
+Library i, counting from 0, stores the d blocks of w(i)·M for each stripe, with no header. Its sliver for library f has the one block w(i)·M·w(f) for each. Arithmetic is on bytes, in GF(2⁸) modulo 0x11d. Entry j of w(i) is the value at i of the lowest polynomial that's 1 at j and 0 at the other points below k, or below d if j ≥ k. So the first k shares hold the data as it is.
+
+## What's proved, and what's tested
+Proved:
+- `plan_repair` never chooses a dearer helper over an available cheaper one. It chooses the right number of different, available libraries, and never the lost one. It refuses only a bad library number, a list of costs of the wrong length, or too few available helpers.
+- The size that's reported for a sliver leaves room for the whole collection, with less than one matrix of padding.
+- Multiplying and inverting bytes follow the laws of a field, and summing blocks never allocates.
+
+Only tested:
+- Any `needed` shares restore the collection exactly, a rebuilt share is identical to the lost one, and the slivers add up to exactly its size. The tests try every set of libraries in every code of up to 7, random codes of up to 12, and a few of 256.
+- The shares match a slow encoder that has no code in common with the package, and the vector loop matches plain arithmetic.
+- Each call holds one stripe at a time, and damaged, short or mislabeled input is refused.
+
+Checked on every call: each share that's read, each rebuilt share and each restored collection must match the manifest's CRC-32C. That misses about one accident in four billion, and doesn't stop a forger. Indexes and sums keep their run-time guards.
