@@ -1,6 +1,6 @@
 import random
 import regenerating { Code, Problem }
-import ./memory { Consortium, any_consortium, noise, rebuild, shuffled, subsets }
+import ./memory { Consortium, any_consortium, noise, read_at, rebuild, shuffled, subsets }
 
 fn sample() -> Consortium { Consortium.new(Code.new(5, 2, 3, block_size: 3), noise(37)) }
 
@@ -94,4 +94,27 @@ test "the newcomer notices a sliver that's damaged, short or meant for another l
   var slivers = consortium.slivers(repair)
   slivers[helper] = consortium.sliver(helper, 2)
   expect rebuild(repair, slivers) fails Problem.damaged_sliver
+}
+
+data DiskError {}
+data Disconnected {}
+
+test "a helper's source and sink can each fail in their own way" {
+  consortium = sample()
+  expect send_sliver(consortium, readable: 0, sendable: 100) fails DiskError {}
+  expect send_sliver(consortium, readable: 100, sendable: 0) fails Disconnected {}
+}
+
+fn send_sliver(consortium: Consortium, readable: Int, sendable: Int) {
+  regenerating.make_sliver(
+    consortium.manifest,
+    0,
+    1,
+    (at, edit into) => if at < readable {
+      read_at(consortium.shares[0], at, edit into)
+    } else {
+      fail DiskError {}
+    },
+    bytes => if bytes.size > sendable { fail Disconnected {} },
+  )
 }
