@@ -1,5 +1,5 @@
-// A slow encoder that follows the paper and README.md's format, one matrix of bytes at a time. It
-// shares no code with the package.
+// Slow shares and slivers that follow the paper and README.md's format, one matrix of bytes at a
+// time. This has no code in common with the package.
 
 // Multiplies two polynomials over bits, and then takes the remainder.
 fn times(a: Int, b: Int) -> Int {
@@ -62,6 +62,34 @@ pub fn share(k: Int, d: Int, block_size: Int, library: Int, collection: [u8]) ->
         for row in 0..d { sum ^= times(weights[row], matrix[row][column]) }
         out.push(u8(sum))
       }
+    }
+  }
+
+  out
+}
+
+// This is worked out from the collection, where the package works from the helper's share.
+pub fn sliver(
+  k: Int,
+  d: Int,
+  block_size: Int,
+  helper: Int,
+  lost: Int,
+  collection: [u8],
+) -> List<u8> {
+  entries = k * (k + 1) / 2 + k * (d - k)
+  left = List.filled_by(d, row => weight(k, d, helper, row))
+  right = List.filled_by(d, column => weight(k, d, lost, column))
+  var out = List<u8>()
+  for stripe in collection.chunks(entries * block_size) {
+    width = stripe.size.ceil_div(entries)
+    for lane in 0..width {
+      var sum = 0
+      for row, cells in matrix_at(k, d, stripe, width, lane) {
+        for column, cell in cells { sum ^= times(times(left[row], cell), right[column]) }
+      }
+
+      out.push(u8(sum))
     }
   }
 
