@@ -35,6 +35,12 @@ test "any code is encoded as the plain version does it" (seed: u32) {
   expect_plain_shares(any_consortium(edit rng))
 }
 
+test "each of 256 libraries has the plain version's share" {
+  (needed, helpers) = each((1, 1), (1, 2), (2, 2), (3, 5), (6, 8), (10, 15))
+  code = Code.new(256, needed, helpers, block_size: 2)
+  expect_plain_shares(Consortium.new(code, noise(3 * code.data_blocks() - 1)))
+}
+
 test "a source isn't read again once it has ended" {
   collection = noise(each(0, 7, 15, 16))
   var ends = 0

@@ -36,6 +36,15 @@ test "the highest library numbers work" {
   expect consortium.restore([255, 128, 254]) == consortium.collection
 }
 
+test "each of 256 libraries can restore with its neighbors, and with distant libraries" {
+  consortium = Consortium.new(Code.new(256, 3, 5), noise(100))
+  step = each(1, 85)
+  for first in 0..256 {
+    expect consortium.restore([0, 1, 2].map(at => (first + at * step) % 256))
+      == consortium.collection
+  }
+}
+
 test "spare shares aren't read" {
   var consortium = sample()
   consortium.shares[0] = []
