@@ -44,6 +44,22 @@ pub fn plan_repair(manifest: Manifest, lost: Int, costs: [Int?]) -> Repair fails
     }
   }
 
+  // The helpers come cheapest first, and a tie goes to the lower number. That holds among them, and
+  // between each of them and any available library that was left out.
+  claim if succeeds {
+    every at, helper in result.helpers {
+      every earlier in 0..at { is_preferred(costs, result.helpers[earlier], helper) }
+    }
+  }
+
+  claim if succeeds {
+    every helper in result.helpers {
+      every other in 0..costs.size {
+        if other != lost and is_preferred(costs, other, helper) { result.helpers.has(other) }
+      }
+    }
+  }
+
   (libraries, needed) = (manifest.code.libraries, manifest.code.helpers)
   check_library(manifest.code, lost)
   if costs.size != libraries {
@@ -55,7 +71,14 @@ pub fn plan_repair(manifest: Manifest, lost: Int, costs: [Int?]) -> Repair fails
     fail :too_few_helpers(available: offers.size, needed: needed)
   }
 
-  Repair { manifest, lost, helpers: cheapest(offers, needed) }
+  Repair { manifest, lost, helpers: cheapest(offers, needed).map(offer => offer.library) }
+}
+
+// Both libraries are available, and the first is cheaper, or costs the same and has a lower number.
+spec fn is_preferred(costs: [Int?], first: Int, second: Int) -> Bool {
+  costs.get(first) is some(some(low))
+    and costs.get(second) is some(some(high))
+    and (low < high or (low == high and first < second))
 }
 
 type Offer { library: Int, cost: Int }
@@ -73,7 +96,7 @@ fn available(lost: Int, costs: [Int?]) -> List<Offer> {
     }
   }
 
-  claim are_different(result)
+  claim are_by_number(result)
 
   var offers = List<Offer>()
   for library, entry in costs {
@@ -87,28 +110,31 @@ fn available(lost: Int, costs: [Int?]) -> List<Offer> {
   offers
 }
 
-fn cheapest(offers: [Offer], count: Size) -> List<Int> {
+fn cheapest(offers: [Offer], count: Size) -> List<Offer> {
   require count <= offers.size
-  proved require are_different(offers)
+  proved require are_by_number(offers)
   claim result.size == count
   claim every at in 0..count {
-    every earlier in 0..at { result[earlier] != result[at] }
+    every earlier in 0..at { beats(result[earlier], result[at]) }
   }
 
-  claim every helper in result {
-    any chosen in offers {
-      chosen.library == helper and every other in offers {
-        if other.cost < chosen.cost { result.has(other.library) }
-      }
+  claim every chosen in result {
+    offers.has(chosen) and every other in offers {
+      if beats(other, chosen) { result.has(other) }
     }
   }
 
+  // The sort is stable, so offers that tie stay in order of number.
   ranked = offers.sorted_by(offer => offer.cost)
-  ranked[..count].map(offer => offer.library)
+  copy ranked[..count]
 }
 
-spec fn are_different(offers: [Offer]) -> Bool {
+spec fn beats(first: Offer, second: Offer) -> Bool {
+  first.cost < second.cost or (first.cost == second.cost and first.library < second.library)
+}
+
+spec fn are_by_number(offers: [Offer]) -> Bool {
   every at in 0..offers.size {
-    every earlier in 0..at { offers[earlier].library != offers[at].library }
+    every earlier in 0..at { offers[earlier].library < offers[at].library }
   }
 }
