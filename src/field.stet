@@ -37,6 +37,8 @@ pub data Products { low: [u8; 16], high: [u8; 16] }
 pub const products = all_products()
 
 fn all_products() -> [Products; 256] {
+  claim every factor, table in result { is_table_of(table, u8(factor)) }
+
   var tables = [Products { low: [0; 16], high: [0; 16] }; 256]
   for factor, edit table in tables {
     for half in 0..16 {
@@ -56,4 +58,68 @@ pub proof fn is_a_field(a: u8, b: u8, c: u8) {
   claim multiply(a, b ^ c) == multiply(a, b) ^ multiply(a, c) by bits
   claim multiply(a, multiply(b, c)) == multiply(multiply(a, b), c) by bits
   claim if a != 0 { multiply(a, inverse(a)) == 1 } by bits
+}
+
+// `multiply`, for claims. The prover works from its laws, and stays out of its loop.
+pub spec fn times(a: u8, b: u8) -> u8 {
+  opaque
+  multiply(a, b)
+}
+
+pub proof fn commutes(a: u8, b: u8) {
+  about times(a, b)
+  claim times(a, b) == times(b, a) by {
+    unfold times(a, b)
+    unfold times(b, a)
+    is_a_field(a, b, 0)
+  }
+}
+
+pub proof fn has_zero_and_one(a: u8, b: u8) {
+  about times(a, b)
+  claim if a == 1 { times(a, b) == b }
+  claim if b == 1 { times(a, b) == a }
+  claim (times(a, b) == 0) == (a == 0 or b == 0)
+
+  unfold times(a, b)
+  prove if a == 1 { multiply(a, b) == b } by bits
+  prove if b == 1 { multiply(a, b) == a } by bits
+  prove (multiply(a, b) == 0) == (a == 0 or b == 0) by bits
+}
+
+pub proof fn distributes(a: u8, b: u8, c: u8) {
+  claim times(a, b ^ c) == times(a, b) ^ times(a, c)
+  claim times(b ^ c, a) == times(b, a) ^ times(c, a)
+
+  is_a_field(a, b, c)
+}
+
+pub proof fn regroups(a: u8, b: u8, c: u8) {
+  claim times(a, times(b, c)) == times(times(a, b), c)
+  claim times(a, times(b, c)) == times(b, times(a, c))
+
+  is_a_field(a, b, c)
+  is_a_field(b, a, c)
+}
+
+pub proof fn inverts(a: u8) {
+  require a != 0
+  claim times(inverse(a), a) == 1
+
+  is_a_field(a, 0, 0)
+}
+
+pub proof fn tables_multiply(a: u8, b: u8) {
+  claim products[a].times(b) == times(a, b)
+
+  prove is_table_of(products[a], a)
+  prove b == (b & 15) ^ u8((b >> 4) * 16)
+
+  distributes(a, b & 15, u8((b >> 4) * 16))
+}
+
+spec fn is_table_of(table: Products, factor: u8) -> Bool {
+  every half in 0..16 {
+    table.low[half] == times(factor, u8(half)) and table.high[half] == times(factor, u8(half * 16))
+  }
 }
