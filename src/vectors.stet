@@ -42,3 +42,37 @@ pub spec fn section(bytes: [u8], count: Int, width: Int, at: Int) -> [u8] {
 
   range_list(0, count).map(block => entry(bytes, block * width + at))
 }
+
+// Terms that are zero at the end make no difference.
+pub proof fn zero_tail(a: [u8], b: [u8], count: Int, longer: Int) {
+  require count <= longer, every at in count..longer { term(a, b, at) == 0 }
+  claim dot(a, b, longer) == dot(a, b, count)
+  decreases longer - count
+
+  if count < longer { zero_tail(a, b, count, longer - 1) }
+}
+
+// If `sum` is a + factor * b, then so is its product with any vector.
+pub proof fn is_linear(sum: [u8], a: [u8], factor: u8, b: [u8], x: [u8], count: Int) {
+  require every at in 0..count { entry(sum, at) == entry(a, at) ^ times(factor, entry(b, at)) }
+  claim dot(sum, x, count) == dot(a, x, count) ^ times(factor, dot(b, x, count))
+
+  if count > 0 {
+    last = count - 1
+    is_linear(sum, a, factor, b, x, last)
+    field.distributes(entry(x, last), entry(a, last), times(factor, entry(b, last)))
+    field.regroups(factor, entry(b, last), entry(x, last))
+    field.distributes(factor, dot(b, x, last), term(b, x, last))
+    prove term(sum, x, last) == term(a, x, last) ^ times(factor, term(b, x, last))
+    prove times(factor, dot(b, x, count))
+      == times(factor, dot(b, x, last)) ^ times(factor, term(b, x, last))
+  }
+}
+
+pub proof fn splits(a: [u8], b: [u8], first: Int, rest: Int) {
+  require 0 <= first <= a.size, first <= b.size, 0 <= rest
+  claim dot(a, b, first + rest) == dot(a, b, first) ^ dot(a[first..], b[first..], rest)
+  decreases rest
+
+  if rest > 0 { splits(a, b, first, rest - 1) }
+}
