@@ -6,6 +6,8 @@ pub type Repair {
   pub readonly lost: Int,
   pub readonly helpers: List<Int>,
 }
+  claim @manifest.code.are_libraries(@helpers) and @helpers.size == @manifest.code.helpers
+  claim 0 <= @lost < @manifest.code.libraries
 
 // Chooses the cheapest helpers. `costs` has an entry for each library, which is none if it's
 // unavailable. The lost library's entry is ignored, and a tie goes to the lower number.

@@ -39,6 +39,17 @@ fn each_stripe<E>(manifest: Manifest, count: Size, visit: fn(edit Blocks) fails 
   }
 }
 
+// Returns the weights that solve some equations, which the caller has proved to be independent.
+fn solution(equations: [Row]) -> List<Row> {
+  proved require equations.size <= 256 and matrix.is_square(equations, equations.size)
+  proved require matrix.are_independent(equations)
+  claim never panics
+  claim matrix.is_square(result, equations.size) and matrix.undoes(result, equations)
+
+  // allow(slow-guard): the rows' sizes are checked once for a whole stream.
+  matrix.inverse(equations) else panic("the equations are independent")
+}
+
 fn check_library(code: Code, library: Int) fails Problem {
   if not (0 <= library < code.libraries) { fail :no_such_library(library) }
 }

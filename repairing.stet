@@ -43,9 +43,8 @@ pub fn rebuild<E>(
 ) fails E | Problem {
   manifest = repair.manifest
   equations = repair.helpers.map(helper => weights_of(manifest.code, helper))
-
-  // allow(slow-guard): the rows' sizes are checked once for a whole stream.
-  weights = matrix.inverse(equations) else panic("any d libraries' weights are independent")
+  proof codes.helpers_are_independent(manifest.code, repair.helpers, equations)
+  weights = solution(equations)
 
   // The buffer holds a block from each helper, and then a stripe of the share.
   count = repair.helpers.size

@@ -13,6 +13,8 @@ pub fn restore<E>(
 ) fails E | Problem {
   code = manifest.code
   for at, library in libraries {
+    invariant code.are_libraries(libraries[..at])
+
     check_library(code, library)
     if libraries[..at].has(library) { fail Problem.repeated_library(library) }
   }
@@ -54,6 +56,8 @@ type Column { known: List<u32>, unknown: List<u32> }
 // what its bottom entries are. Those are zero in the columns on the right, and once these are
 // solved, symmetry gives them for the columns on the left.
 fn Solver.new(code: Code, chosen: [Int]) -> Solver {
+  proved require code.are_libraries(chosen) and chosen.size == code.needed
+
   (k, d) = (code.needed, code.helpers)
   equations = List.filled_by(d, at => {
     if at < k { weights_of(code, chosen[at]) } else { matrix.unit_row(d, at) }
@@ -69,9 +73,8 @@ fn Solver.new(code: Code, chosen: [Int]) -> Solver {
     columns.push(Column { known, unknown: copy entries[..min(column + 1, k)] })
   }
 
-  // allow(slow-guard): the rows' sizes are checked once for a whole stream.
-  weights = matrix.inverse(equations) else panic("any k libraries' weights are independent")
-  Solver { weights, columns }
+  proof codes.shares_are_independent(code, chosen, equations)
+  Solver { weights: solution(equations), columns }
 }
 
 fn Solver.solve(self, edit blocks: Blocks) {

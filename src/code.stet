@@ -10,11 +10,16 @@
 //
 // Each library has a row of d weights, and stores the d entries of weights * M. An entry is a whole
 // block of bytes, so one *stripe* of the collection is as many matrices as a block has bytes.
+
+part proofs/weights
+
 import json { Json }
 import ./blocks { lanes, max_width }
-import ./field
-import ./matrix { Row }
+import ./field { times }
+import ./matrix { Row, applied, is_zero }
+import ./polynomials { value }
 import ./problem { Problem }
+import ./vectors { dot, entry }
 
 // Each library needs a byte of its own as its point on a polynomial.
 const max_libraries = 256
@@ -89,6 +94,9 @@ pub fn column_blocks(code: Code, column: Int) -> List<u32> {
 // Vandermonde matrix, any d rows are independent, and so are the first k columns of any k rows.
 // Unlike with that matrix, the first k libraries get unit rows, and so hold the data as it is.
 pub fn weights_of(code: Code, library: Int) -> Row {
+  require 0 <= library < code.libraries
+  claim result == code.weights(library)
+
   List.filled_by(code.helpers, node => {
     lagrange_basis(
       if node < code.needed { code.needed } else { code.helpers },
@@ -101,12 +109,62 @@ pub fn weights_of(code: Code, library: Int) -> Row {
 // The value at x of the lowest polynomial that's 1 at `node`, and 0 at the other bytes below
 // `nodes`.
 fn lagrange_basis(nodes: Count, node: u8, x: u8) -> u8 {
+  claim result == basis(nodes, node, x)
+
   var above: u8 = 1, below: u8 = 1
   for other in 0..nodes {
+    invariant above == gaps(other, node, x) and below == gaps(other, node, node)
+
     if other == node { continue }
+    proof field.tables_multiply(x ^ u8(other), above)
+    proof field.tables_multiply(node ^ u8(other), below)
     above = field.products[x ^ u8(other)].times(above)
     below = field.products[node ^ u8(other)].times(below)
   }
 
+  proof field.inverts(below)
+  proof unfold times(above, field.reciprocal(below))
   field.multiply(above, field.inverse(below))
+}
+
+// The weights as README.md defines them, for claims.
+pub spec fn Code.weights(self, library: Int) -> [u8] {
+  opaque
+
+  claim result.size == @helpers
+  claim every node, weight in result { weight == basis(@nodes(node), node, point(library)) }
+
+  range_list(0, @helpers).map(node => basis(@nodes(node), node, point(library)))
+}
+
+// Each is one of the code's libraries, and none is there twice.
+pub spec fn Code.are_libraries(self, list: [Int]) -> Bool {
+  every at, library in list {
+    0 <= library < @libraries and every earlier in 0..at { list[earlier] != library }
+  }
+}
+
+spec fn Code.nodes(self, node: Int) -> Int {
+  if node < @needed { @needed } else { @helpers }
+}
+
+spec fn point(number: Int) -> u8 {
+  if 0 <= number < 256 { u8(number) } else { 0 }
+}
+
+spec fn basis(nodes: Int, node: Int, x: u8) -> u8 {
+  times(gaps(nodes, node, x), basis_scale(nodes, node))
+}
+
+spec fn basis_scale(nodes: Int, node: Int) -> u8 {
+  field.reciprocal(gaps(nodes, node, point(node)))
+}
+
+// The product of x's differences from the points below `nodes`, other than `node`.
+spec fn gaps(nodes: Int, node: Int, x: u8) -> u8 {
+  claim if nodes <= 256 { (result == 0) == (x < nodes and x != node) }
+
+  if nodes <= 0 { return 1 }
+  earlier = gaps(nodes - 1, node, x)
+  if nodes - 1 == node { earlier } else { times(x ^ point(nodes - 1), earlier) }
 }

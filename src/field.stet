@@ -102,9 +102,15 @@ pub proof fn regroups(a: u8, b: u8, c: u8) {
   is_a_field(b, a, c)
 }
 
+// `inverse`, for claims.
+pub spec fn reciprocal(a: u8) -> u8 {
+  opaque
+  if a == 0 { 0 } else { inverse(a) }
+}
+
 pub proof fn inverts(a: u8) {
   require a != 0
-  claim times(inverse(a), a) == 1
+  claim reciprocal(a) == inverse(a) and times(inverse(a), a) == 1
 
   is_a_field(a, 0, 0)
 }

@@ -42,6 +42,12 @@ pub spec fn undoes(inverted: [Row], rows: [Row]) -> Bool {
   }
 }
 
+pub spec fn is_unit_row(row: [u8], size: Int, one_at: Int) -> Bool {
+  row.size == size and every at, weight in row {
+    weight == if at == one_at { 1 } else { 0 }
+  }
+}
+
 // The weights that pick out one value and ignore the rest.
 pub fn unit_row(size: Size, one_at: Int) -> Row {
   claim result.size == size
