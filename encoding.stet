@@ -29,8 +29,7 @@ pub fn encode<E>(
       }
 
       share = blocks.span(data_blocks, code.helpers)
-      shares[library].record(share)
-      sink(library, share)
+      shares[library].write(share, bytes => sink(library, bytes))
     }
 
     if is_last { break }

@@ -16,7 +16,7 @@ import ./src/code as codes { column_blocks, weights_of }
 import ./src/manifest as manifests
 import ./src/matrix { Row }
 import ./src/problem
-import ./src/stream { Stream }
+import ./src/stream { History, Stream }
 
 pub type Code = codes.Code
 pub type Count = codes.Count

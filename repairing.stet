@@ -21,12 +21,12 @@ pub fn make_sliver<E>(
   weights = weights_of(manifest.code, lost)
   count = weights.size
   sources = first_blocks(count)
-  var share = Stream.new()
+  var share = Stream.new(), sliver: History = proof_only([])
   each_stripe(manifest, count + 1, (edit blocks) => {
     edit row = blocks.span(0, count)
     if share.fill(edit row, source) < row.size { fail Problem.short_share(helper) }
     blocks.combine(u32(count), weights, sources)
-    sink(blocks.span(count, 1))
+    stream.write(blocks.span(count, 1), edit sliver, sink)
   })
 
   check_share(manifest, helper, share)
@@ -58,9 +58,7 @@ pub fn rebuild<E>(
     }
 
     for at, row in weights { blocks.combine(u32(count + at), row, sources) }
-    rebuilt = blocks.span(count, count)
-    share.record(rebuilt)
-    sink(rebuilt)
+    share.write(blocks.span(count, count), sink)
   })
 
   if share.checksum != manifest.share_checksums[repair.lost] { fail Problem.damaged_sliver }

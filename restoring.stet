@@ -38,8 +38,7 @@ pub fn restore<E>(
 
     // This leaves out the last stripe's padding.
     bytes = blocks.span(0, data_blocks).first_items(manifest.size - collection.size)
-    collection.record(bytes)
-    sink(bytes)
+    collection.write(bytes, sink)
   })
 
   for slot, library in chosen { check_share(manifest, library, shares[slot]) }

@@ -1,19 +1,51 @@
-// How far a stream has got, and the checksum of the bytes that have passed.
+// A source is only called by `Stream.fill`, and a sink only by the two `write`s. They note the
+// bytes in a `History`, which is what claims mean by the bytes that a call has read or written.
 import crc
 
-pub type Stream { pub readonly size: Size = 0, pub readonly checksum: u32 = 0 }
+// This is only for claims, and takes no memory.
+pub type History = ProofOnly<List<u8>>
 
-pub fn Stream.new() -> Stream { Stream {} }
+pub fn write<E>(bytes: [u8], edit history: History, sink: fn([u8]) fails E) fails E {
+  claim history == old history + bytes
 
-pub fn Stream.record(edit self, bytes: [u8]) {
-  @size += bytes.size
-  @checksum = crc.crc32c(@checksum, bytes)
+  history = proof_only(history + bytes)
+  sink(bytes)
+}
+
+// How far a stream has got, and the checksum of the bytes that have passed.
+pub type Stream {
+  pub readonly size: Size = 0,
+  pub readonly checksum: u32 = 0,
+  pub readonly bytes: History = proof_only([]),
+}
+  claim @size == @bytes.size and @checksum == checksum_of(@bytes)
+
+pub spec fn checksum_of(bytes: [u8]) -> u32 {
+  opaque
+  crc.crc32c_of(0, bytes)
+}
+
+pub fn Stream.new() -> Stream {
+  claim result.bytes == []
+
+  Stream {}
+}
+
+pub fn Stream.write<E>(edit self, bytes: [u8], sink: fn([u8]) fails E) fails E {
+  claim @bytes == old @bytes + bytes
+
+  @record(bytes)
+  sink(bytes)
 }
 
 // Reads the stream's next bytes, and returns how many. They fill `into` unless the source has
 // ended.
 pub fn Stream.fill<E>(edit self, edit into: [u8], source: fn(Int, edit [u8]) -> Int fails E) -> Size
     fails E {
+  claim if succeeds {
+    result <= into.size and @bytes == old @bytes + into[..result]
+  }
+
   var filled: Size = 0
   while filled < into.size {
     decreases into.size - filled
@@ -26,4 +58,22 @@ pub fn Stream.fill<E>(edit self, edit into: [u8], source: fn(Int, edit [u8]) -> 
 
   @record(into[..filled])
   filled
+}
+
+fn Stream.record(edit self, bytes: [u8]) {
+  claim @bytes == old @bytes + bytes
+
+  proof checksum_continues(@bytes, bytes)
+  @size += bytes.size
+  @checksum = crc.crc32c(@checksum, bytes)
+  @bytes = proof_only(@bytes + bytes)
+}
+
+proof fn checksum_continues(first: [u8], second: [u8]) {
+  claim crc.crc32c_of(checksum_of(first), second) == checksum_of(first + second)
+
+  (both, start, polynomial) = (first + second, u32.max_value(), u32(0x82f6_3b78))
+  prove both[..first.size] == first and both[first.size..] == second
+  crc.register_after_prefix(start, polynomial, both, first.size, first.size)
+  crc.register_after_split(start, polynomial, both, first.size, second.size)
 }
