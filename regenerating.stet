@@ -10,13 +10,17 @@
 pub module
 
 part encoding, restoring, planning, repairing
+part proofs/encoding
 
-import ./src/blocks { Blocks }
+import ./src/blocks { Blocks, combined }
 import ./src/code as codes { column_blocks, weights_of }
+import ./src/format { column_of, is_share, matrices_in, row_of, rows_in }
 import ./src/manifest as manifests
 import ./src/matrix { Row }
 import ./src/problem
-import ./src/stream { History, Stream }
+import ./src/stream { History, Stream, checksum_of }
+import ./src/stripes
+import ./src/vectors { dot, entry, picked }
 
 pub type Code = codes.Code
 pub type Count = codes.Count

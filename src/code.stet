@@ -11,7 +11,7 @@
 // Each library has a row of d weights, and stores the d entries of weights * M. An entry is a whole
 // block of bytes, so one *stripe* of the collection is as many matrices as a block has bytes.
 
-part proofs/weights
+part proofs/layout, proofs/weights
 
 import json { Json }
 import ./blocks { lanes, max_width }
@@ -56,12 +56,28 @@ fn default_block_size(needed: Count, helpers: Count) -> Int {
 }
 
 // How many entries the first rows of a matrix have on or above its diagonal.
-fn entries_in_rows(rows: Int, columns: Int) -> Int { rows * columns - rows * (rows - 1) / 2 }
+fn entries_in_rows(rows: Int, columns: Int) -> Int {
+  claim if rows >= 0 { result == row_start(rows, columns) }
+
+  proof if rows >= 0 { row_start_is(rows, columns) }
+  rows * columns - rows * (rows - 1) / 2
+}
+
+// The same, for claims. Each row has one entry less than the row above.
+spec fn row_start(rows: Int, columns: Int) -> Int {
+  if rows <= 0 { 0 } else { row_start(rows - 1, columns) + columns - (rows - 1) }
+}
+
+// Which of a stripe's blocks is at a place in M.
+pub spec fn position(code: Code, row: Int, column: Int) -> Int {
+  row_start(min(row, column), code.helpers) + max(row, column) - min(row, column)
+}
 
 // How many blocks of the collection a stripe holds.
 pub fn Code.data_blocks(self) -> Int {
   // This is the paper's count: a symmetric k by k block, and a k by d - k block beside it.
   claim result == @needed * (@needed + 1) / 2 + @needed * (@helpers - @needed)
+  claim result == row_start(@needed, @helpers) and 1 <= result <= 1 << 16
 
   entries_in_rows(@needed, @helpers)
 }
@@ -82,11 +98,19 @@ pub fn Code.share_size(self, collection_size: Size) -> Int {
 // The positions in a stripe of the blocks in one column of M, from the top, without the zero
 // corner. Since M is symmetric, that's a row too.
 pub fn column_blocks(code: Code, column: Int) -> List<u32> {
+  require 0 <= column < code.helpers
+  claim is_column(code, column, result)
+
   height = if column < code.needed { code.helpers } else { code.needed }
   List.filled_by(height, row => {
     (top, right) = (min(row, column), max(row, column))
     u32(entries_in_rows(top, code.helpers) + right - top)
   })
+}
+
+pub spec fn is_column(code: Code, column: Int, blocks: [u32]) -> Bool {
+  blocks.size == (if column < code.needed { code.helpers } else { code.needed })
+    and every row, block in blocks { block == position(code, row, column) }
 }
 
 // A library's weights are the values of d polynomials at its number. The first k polynomials span

@@ -1,0 +1,66 @@
+// What a share is, as README.md's format has it. This is only for claims.
+import ./code as codes { Code, position }
+import ./stripes { sections }
+import ./vectors { dot, entry }
+
+// One column of the symmetric matrix M that some data fills. The corner is zero.
+pub spec fn column_of(code: Code, data: [u8], column: Int) -> [u8] {
+  opaque
+
+  claim result.size == code.helpers
+  claim every row, byte in result {
+    byte
+      == if min(row, column) < code.needed { entry(data, position(code, row, column)) } else { 0 }
+  }
+
+  range_list(0, code.helpers).map(row => {
+    if min(row, column) < code.needed { entry(data, position(code, row, column)) } else { 0 }
+  })
+}
+
+// What a library stores of one matrix, which is w(library) * M.
+pub spec fn row_of(code: Code, library: Int, data: [u8]) -> [u8] {
+  opaque
+
+  claim result.size == code.helpers
+  claim every column, byte in result {
+    byte == dot(code.weights(library), column_of(code, data, column), code.helpers)
+  }
+
+  range_list(0, code.helpers)
+    .map(column => dot(code.weights(library), column_of(code, data, column), code.helpers))
+}
+
+// The data of each of a collection's matrices.
+pub spec fn matrices_in(code: Code, collection: [u8]) -> [List<u8>] {
+  sections(collection, code.data_blocks(), code.block_size)
+}
+
+// What a share holds of each matrix.
+pub spec fn rows_in(code: Code, share: [u8]) -> [List<u8>] {
+  sections(share, code.helpers, code.block_size)
+}
+
+// Only one list of bytes is a library's share of a collection.
+pub spec fn is_share(code: Code, library: Int, collection: [u8], share: [u8]) -> Bool {
+  opaque
+  (matrices, rows) = (matrices_in(code, collection), rows_in(code, share))
+  share.size == matrices.size * code.helpers
+    and rows.size == matrices.size
+    and every at, data in matrices { rows[at] == row_of(code, library, data) }
+}
+
+pub proof fn size_of_share(code: Code, library: Int, collection: [u8], share: [u8]) {
+  require is_share(code, library, collection, share), collection.size <= 1 << 56
+  claim matrices_in(code, collection).size == code.sliver_size(collection.size)
+  claim share.size == code.helpers * code.sliver_size(collection.size)
+}
+
+pub proof fn shares_are_unique(code: Code, library: Int, collection: [u8], a: [u8], b: [u8]) {
+  require is_share(code, library, collection, a), is_share(code, library, collection, b)
+  claim a == b
+
+  prove a.size == b.size and rows_in(code, a) == rows_in(code, b)
+
+  stripes.same_sections(a, b, code.helpers, code.block_size)
+}

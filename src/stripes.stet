@@ -1,0 +1,134 @@
+// How a stream is cut into stripes, as README.md's format has it. This is only for claims.
+import ./blocks { Blocks }
+import ./vectors { entry, section }
+
+// A stream as one vector of `count` bytes for each matrix. A stripe is `count` blocks, and the last
+// one has the narrowest blocks that hold what's left, and is padded with zeros.
+pub spec fn sections(bytes: [u8], count: Int, block_size: Int) -> [List<u8>] {
+  opaque
+
+  require count > 0, block_size > 0
+  decreases bytes.size
+  claim bytes.size <= result.size * count < bytes.size + count
+  claim every vector in result { vector.size == count }
+
+  if bytes.is_empty() { return [] }
+  size = min(bytes.size, count * block_size)
+  stripe_sections(bytes[..size], count) + sections(bytes[size..], count, block_size)
+}
+
+spec fn stripe_sections(stripe: [u8], count: Int) -> [List<u8>] {
+  opaque
+
+  require count > 0
+  claim stripe.size <= result.size * count < stripe.size + count
+  claim every at, vector in result { vector == section(stripe, count, result.size, at) }
+
+  width = (stripe.size + count - 1) / count
+  range_list(0, width).map(at => section(stripe, count, width, at))
+}
+
+proof fn appends(bytes: [u8], stripe: [u8], count: Int, block_size: Int, stripes: Int) {
+  require count > 0, block_size > 0, stripes >= 0
+  require bytes.size == stripes * (count * block_size), 0 < stripe.size <= count * block_size
+  decreases stripes
+  claim sections(bytes + stripe, count, block_size)
+    == sections(bytes, count, block_size) + stripe_sections(stripe, count)
+
+  unfold sections(bytes + stripe, count, block_size)
+  unfold sections(bytes, count, block_size)
+  if stripes == 0 {
+    unfold sections([], count, block_size)
+    prove bytes + stripe == stripe
+      and stripe[..stripe.size] == stripe
+      and stripe[stripe.size..] == []
+    return
+  }
+
+  size = count * block_size
+  prove size <= bytes.size
+  prove (bytes + stripe)[..size] == bytes[..size]
+    and (bytes + stripe)[size..] == bytes[size..] + stripe
+  appends(bytes[size..], stripe, count, block_size, stripes - 1)
+}
+
+// A stream that held `done` matrices in whole stripes has gained some of a buffer's blocks. If it
+// gained less than all of them, the rest is padding.
+pub proof fn adds_stripe(
+  before: [u8],
+  stripe: [u8],
+  blocks: Blocks,
+  first: Int,
+  count: Int,
+  block_size: Int,
+  done: Int,
+) {
+  spec width = blocks.width
+
+  require 0 <= first, 0 < count, first + count <= blocks.count, 0 < width <= block_size
+  require done >= 0, done % block_size == 0, before.size == done * count
+  require (width - 1) * count < stripe.size <= width * count
+  require every at in 0..count * width {
+    entry(blocks.bytes, first * width + at) == entry(stripe, at)
+  }
+
+  spec after = sections(before + stripe, count, block_size)
+  claim after.size == done + width and sections(before, count, block_size) == after[..done]
+  claim every matrix in done..done + width {
+    after[matrix] == blocks.section(matrix - done)[first..first + count]
+  }
+
+  prove before.size == (done / block_size) * (count * block_size)
+  prove width * count <= count * block_size
+  appends(before, stripe, count, block_size, done / block_size)
+  prove sections(before, count, block_size).size == done
+  prove stripe_sections(stripe, count).size == width
+  prove every at in 0..width {
+    section(stripe, count, width, at) == blocks.section(at)[first..first + count]
+  } by {
+    prove every block in 0..count {
+      section(stripe, count, width, at)[block] == blocks.section(at)[first + block]
+    } by {
+      prove 0 <= block * width + at < count * width
+      prove (first + block) * width + at == first * width + (block * width + at)
+    }
+  }
+}
+
+// Streams that hold the same matrices differ only in how much of the padding they have.
+pub proof fn same_sections(a: [u8], b: [u8], count: Int, block_size: Int) {
+  require count > 0, block_size > 0, a.size <= b.size
+  require sections(a, count, block_size) == sections(b, count, block_size)
+  decreases a.size
+  claim a == b[..a.size]
+
+  if a.is_empty() { return }
+  unfold sections(a, count, block_size)
+  unfold sections(b, count, block_size)
+  (a_size, b_size) = (min(a.size, count * block_size), min(b.size, count * block_size))
+  (a_first, b_first) = (stripe_sections(a[..a_size], count), stripe_sections(b[..b_size], count))
+  prove a_first.size == min(sections(a, count, block_size).size, block_size)
+  prove b_first.size == min(sections(b, count, block_size).size, block_size)
+  prove a_first == sections(a, count, block_size)[..a_first.size]
+  prove a_first == b_first
+  same_stripe(a[..a_size], b[..b_size], count)
+  prove sections(a[a_size..], count, block_size) == sections(a, count, block_size)[a_first.size..]
+  prove sections(b[b_size..], count, block_size) == sections(b, count, block_size)[a_first.size..]
+  same_sections(a[a_size..], b[b_size..], count, block_size)
+  prove every at in a_size..a.size { a[at] == b[at] } by {
+    prove a[a_size..][at - a_size] == b[b_size..][at - a_size]
+  }
+}
+
+proof fn same_stripe(a: [u8], b: [u8], count: Int) {
+  require count > 0, a.size <= b.size, stripe_sections(a, count) == stripe_sections(b, count)
+  claim a == b[..a.size]
+
+  width = stripe_sections(a, count).size
+  prove every at in 0..a.size { a[at] == b[at] } by {
+    prove width > 0
+    prove 0 <= at / width < count
+    prove stripe_sections(a, count)[at % width][at / width] == a[at]
+    prove stripe_sections(b, count)[at % width][at / width] == b[at]
+  }
+}
