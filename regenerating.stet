@@ -10,15 +10,15 @@
 pub module
 
 part encoding, restoring, planning, repairing
-part proofs/encoding
+part proofs/encoding, proofs/repairing
 
 import ./src/blocks { Blocks, combined }
 import ./src/code as codes { column_blocks, weights_of }
-import ./src/format { column_of, is_share, matrices_in, row_of, rows_in }
+import ./src/format { column_of, is_share, is_sliver, matrices_in, row_of, rows_in }
 import ./src/manifest as manifests
 import ./src/matrix { Row }
 import ./src/problem
-import ./src/stream { History, Stream, checksum_of }
+import ./src/stream { PlainStream, Stream, checksum_of }
 import ./src/stripes
 import ./src/vectors { dot, entry, picked }
 
@@ -29,17 +29,19 @@ pub type Manifest = manifests.Manifest
 pub type Problem = problem.Problem
 
 // Calls `visit` once for each of a collection's stripes, with the same buffer of `count` blocks,
-// which are as wide as that stripe's.
-fn each_stripe<E>(manifest: Manifest, count: Size, visit: fn(edit Blocks) fails E) fails E {
-  var left = manifest.sliver_size()
-  var blocks = Blocks.new(count, min(left, manifest.code.block_size))
-  while left > 0 {
-    decreases left
+// which are as wide as that stripe's. It's also told how many matrices the earlier stripes held.
+fn each_stripe<E>(manifest: Manifest, count: Size, visit: fn(Int, edit Blocks) fails E) fails E {
+  (total, block_size) = (manifest.sliver_size(), manifest.code.block_size)
+  var blocks = Blocks.new(count, min(total, block_size)), done = 0
+  while done < total {
+    invariant 0 <= done <= total and (done == total or done % block_size == 0)
+    invariant blocks.count == count
+    decreases total - done
 
-    width = min(left, manifest.code.block_size)
+    width = min(total - done, block_size)
     blocks.narrow(width)
-    visit(edit blocks)
-    left -= width
+    visit(done, edit blocks)
+    done += width
   }
 }
 

@@ -27,7 +27,7 @@ pub fn restore<E>(
   solver = Solver.new(code, chosen)
   data_blocks = code.data_blocks()
   var collection = Stream.new(), shares = List.filled(code.needed, Stream.new())
-  each_stripe(manifest, data_blocks + code.needed * code.helpers, (edit blocks) => {
+  each_stripe(manifest, data_blocks + code.needed * code.helpers, (_done, edit blocks) => {
     for slot, library in chosen {
       edit share = blocks.span(data_blocks + slot * code.helpers, code.helpers)
       filled = shares[slot].fill(edit share, (at, edit into) => source(library, at, edit into))

@@ -1,4 +1,4 @@
-// What a share is, as README.md's format has it. This is only for claims.
+// What shares and slivers are, as README.md's format has it. This is only for claims.
 import ./code as codes { Code, position }
 import ./stripes { sections }
 import ./vectors { dot, entry }
@@ -63,4 +63,13 @@ pub proof fn shares_are_unique(code: Code, library: Int, collection: [u8], a: [u
   prove a.size == b.size and rows_in(code, a) == rows_in(code, b)
 
   stripes.same_sections(a, b, code.helpers, code.block_size)
+}
+
+// A sliver has the one byte w(helper) * M * w(lost) for each matrix.
+pub spec fn is_sliver(code: Code, helper: Int, lost: Int, collection: [u8], sliver: [u8]) -> Bool {
+  opaque
+  matrices = matrices_in(code, collection)
+  sliver.size == matrices.size and every at, data in matrices {
+    sliver[at] == dot(code.weights(lost), row_of(code, helper, data), code.helpers)
+  }
 }

@@ -5,10 +5,19 @@ import crc
 // This is only for claims, and takes no memory.
 pub type History = ProofOnly<List<u8>>
 
-pub fn write<E>(bytes: [u8], edit history: History, sink: fn([u8]) fails E) fails E {
-  claim history == old history + bytes
+// A stream that's only written, and needs no checksum.
+pub type PlainStream { pub readonly bytes: History = proof_only([]) }
 
-  history = proof_only(history + bytes)
+pub fn PlainStream.new() -> PlainStream {
+  claim result.bytes == []
+
+  PlainStream {}
+}
+
+pub fn PlainStream.write<E>(edit self, bytes: [u8], sink: fn([u8]) fails E) fails E {
+  claim @bytes == old @bytes + bytes
+
+  @bytes = proof_only(@bytes + bytes)
   sink(bytes)
 }
 
