@@ -12,11 +12,11 @@ pub module
 part encoding, restoring, planning, repairing
 part proofs/encoding, proofs/repairing
 
-import ./src/blocks { Blocks, combined }
+import ./src/blocks { Blocks, Width, combined }
 import ./src/code as codes { column_blocks, weights_of }
 import ./src/format { column_of, is_share, is_sliver, matrices_in, row_of, rows_in }
 import ./src/manifest as manifests
-import ./src/matrix { Row }
+import ./src/matrix { Row, applied }
 import ./src/problem
 import ./src/stream { PlainStream, Stream, checksum_of }
 import ./src/stripes
@@ -28,21 +28,73 @@ pub type BlockSize = codes.BlockSize
 pub type Manifest = manifests.Manifest
 pub type Problem = problem.Problem
 
-// Calls `visit` once for each of a collection's stripes, with the same buffer of `count` blocks,
-// which are as wide as that stripe's. It's also told how many matrices the earlier stripes held.
-fn each_stripe<E>(manifest: Manifest, count: Size, visit: fn(Int, edit Blocks) fails E) fails E {
-  (total, block_size) = (manifest.sliver_size(), manifest.code.block_size)
-  var blocks = Blocks.new(count, min(total, block_size)), done = 0
-  while done < total {
-    invariant 0 <= done <= total and (done == total or done % block_size == 0)
-    invariant blocks.count == count
-    decreases total - done
+// How wide the blocks are in the stripe that comes after `done` matrices.
+fn stripe_width(manifest: Manifest, done: Int) -> Width {
+  min(manifest.sliver_size() - done, manifest.code.block_size)
+}
 
-    width = min(total - done, block_size)
-    blocks.narrow(width)
-    visit(done, edit blocks)
-    done += width
+spec fn is_between_stripes(manifest: Manifest, done: Int) -> Bool {
+  0 <= done <= manifest.sliver_size()
+    and (done == manifest.sliver_size() or done % manifest.code.block_size == 0)
+}
+
+// Reads the next `count` blocks of each library's stream, into the buffer from `first` on. If a
+// stream ends early, returns its library.
+fn read_stripe<E>(
+  libraries: [Int],
+  edit streams: [Stream],
+  edit blocks: Blocks,
+  first: Size,
+  count: Size,
+  source: fn(Int, Int, edit [u8]) -> Int fails E,
+) -> Int? fails E {
+  proved require streams.size == libraries.size and first + streams.size * count <= blocks.count
+  claim blocks.count == old blocks.count and blocks.width == old blocks.width
+  claim if succeeds and result is none {
+    have_read(old streams, streams, blocks, first, count, streams.size)
   }
+
+  for slot, library in libraries {
+    invariant blocks.count == old blocks.count and blocks.width == old blocks.width
+    invariant have_read(old streams, streams, blocks, first, count, slot)
+
+    spec before = blocks
+    spec earlier = streams
+    edit into = blocks.span(first + slot * count, count)
+    filled = streams[slot].fill(edit into, (at, edit rest) => source(library, at, edit rest))
+    if filled < into.size { return library }
+    prove every other in 0..slot {
+      blocks.span(first + other * count, count) == before.span(first + other * count, count)
+    } by {
+      prove first + other * count + count <= first + slot * count
+      prove (first + other * count + count) * blocks.width <= (first + slot * count) * blocks.width
+    }
+  }
+
+  none
+}
+
+// The first `slots` streams have each gained their blocks of the buffer, and the rest nothing.
+spec fn have_read(
+  before: [Stream],
+  after: [Stream],
+  blocks: Blocks,
+  first: Int,
+  count: Int,
+  slots: Int,
+) -> Bool {
+  after.size == before.size
+    and first >= 0
+    and count >= 0
+    and first + after.size * count <= blocks.count
+    and every slot, stream in after {
+      stream.bytes
+        == if slot < slots {
+          before[slot].bytes + blocks.span(first + slot * count, count)
+        } else {
+          before[slot].bytes
+        }
+    }
 }
 
 // Returns the weights that solve some equations, which the caller has proved to be independent.

@@ -39,10 +39,14 @@ pub fn make_sliver<E>(
   count = weights.size
   sources = first_blocks(count)
   var share = Stream.new(), sliver = PlainStream.new()
-  each_stripe(manifest, count + 1, (_done, edit blocks) => {
-    invariant sliver.bytes.size == _done and share.size == _done * count
+  var blocks = Blocks.new(count + 1, stripe_width(manifest, 0)), done = 0
+  while done < manifest.sliver_size() {
+    invariant is_between_stripes(manifest, done) and blocks.count == count + 1
+    invariant sliver.bytes.size == done and share.size == done * count
     invariant is_summary(code, lost, share.bytes, sliver.bytes)
+    decreases manifest.sliver_size() - done
 
+    blocks.narrow(stripe_width(manifest, done))
     spec earlier = share.bytes
     edit row = blocks.span(0, count)
     if share.fill(edit row, source) < row.size { fail Problem.short_share(helper) }
@@ -51,7 +55,8 @@ pub fn make_sliver<E>(
     blocks.combine(u32(count), weights, sources)
     proof sliver_grows(code, lost, earlier, sliver.bytes, before, blocks, sources)
     sliver.write(blocks.span(count, 1), sink)
-  })
+    done += blocks.width
+  }
 
   proof summary_is_sliver(code, helper, lost, share.bytes, sliver.bytes)
   check_helper(manifest, helper, share, sliver)
@@ -75,6 +80,25 @@ pub fn rebuild<E>(
   source: fn(Int, Int, edit [u8]) -> Int fails E,
   sink: fn([u8]) fails E,
 ) fails E | Problem {
+  spec code = repair.manifest.code
+
+  // It downloads exactly as much as it writes, which is one share's worth. If what it read was the
+  // helpers' slivers of a collection, then what it wrote is identical to the lost share.
+  claim if succeeds { check_rebuilt returned _ }
+  claim before check_rebuilt(used, slivers, share) {
+    identical(used, repair)
+      and share.size == repair.manifest.share_size()
+      and payload(slivers) == share.size
+      and every collection: List<u8> {
+        every lost: List<u8> {
+          if is_share(code, repair.lost, collection, lost)
+              and are_slivers(repair, collection, slivers) {
+            share.bytes == lost
+          }
+        }
+      }
+  }
+
   manifest = repair.manifest
   equations = repair.helpers.map(helper => weights_of(manifest.code, helper))
   proof codes.helpers_are_independent(manifest.code, repair.helpers, equations)
@@ -84,18 +108,80 @@ pub fn rebuild<E>(
   count = repair.helpers.size
   sources = first_blocks(count)
   var share = Stream.new(), slivers = List.filled(count, Stream.new())
-  each_stripe(manifest, 2 * count, (_done, edit blocks) => {
-    for slot, helper in repair.helpers {
-      edit block = blocks.span(slot, 1)
-      filled = slivers[slot].fill(edit block, (at, edit into) => source(helper, at, edit into))
-      if filled < block.size { fail Problem.short_sliver(helper) }
+  var blocks = Blocks.new(2 * count, stripe_width(manifest, 0)), done = 0
+  while done < manifest.sliver_size() {
+    invariant is_between_stripes(manifest, done) and blocks.count == 2 * count
+    invariant is_rebuilt(code, weights, slivers, share.bytes, done)
+    decreases manifest.sliver_size() - done
+
+    blocks.narrow(stripe_width(manifest, done))
+    spec earlier = slivers
+    if read_stripe(repair.helpers, edit slivers, edit blocks, 0, 1, source) is some(helper) {
+      fail Problem.short_sliver(helper)
     }
 
-    for at, row in weights { blocks.combine(u32(count + at), row, sources) }
+    spec before = blocks
+    rebuild_stripe(edit blocks, weights, sources)
+    proof rebuilt_grows(code, weights, earlier, slivers, share.bytes, before, blocks, done)
     share.write(blocks.span(count, count), sink)
-  })
+    done += blocks.width
+  }
 
-  if share.checksum != manifest.share_checksums[repair.lost] { fail Problem.damaged_sliver }
+  prove is_rebuilt(code, weights, slivers, share.bytes, done)
+  prove every collection: List<u8> {
+    every lost: List<u8> {
+      if is_share(code, repair.lost, collection, lost)
+          and are_slivers(repair, collection, slivers) {
+        share.bytes == lost
+      }
+    }
+  } by {
+    rebuilt_is_identical(repair, equations, weights, slivers, share.bytes, done, collection, lost)
+  }
+
+  proof payload_adds_up(slivers, done)
+  check_rebuilt(repair, slivers, share)
+}
+
+spec fn payload(slivers: [Stream]) -> Int { slivers.sum(sliver => sliver.size) }
+
+spec fn are_slivers(repair: Repair, collection: [u8], slivers: [Stream]) -> Bool {
+  slivers.size == repair.helpers.size and every slot, helper in repair.helpers {
+    is_sliver(repair.manifest.code, helper, repair.lost, collection, slivers[slot].bytes)
+  }
+}
+
+// Works out a stripe of the lost share, from the blocks that the helpers sent.
+fn rebuild_stripe(edit blocks: Blocks, weights: [Row], sources: [u32]) {
+  proved require blocks.count == 2 * weights.size
+  proved require matrix.is_square(weights, weights.size) and are_first_blocks(sources, weights.size)
+  claim never allocates
+  claim blocks.count == old blocks.count and blocks.width == old blocks.width
+  claim every at in 0..blocks.width {
+    is_applied(weights, (old blocks).section(at), blocks.section(at), weights.size)
+  }
+
+  for row, factors in weights {
+    invariant blocks.count == old blocks.count and blocks.width == old blocks.width
+    invariant every at in 0..blocks.width {
+      is_applied(weights, (old blocks).section(at), blocks.section(at), row)
+    }
+
+    spec before = blocks
+    blocks.combine(u32(weights.size + row), factors, sources)
+    prove every at in 0..blocks.width {
+      is_applied(weights, (old blocks).section(at), blocks.section(at), row + 1)
+    } by {
+      applies_row(weights, (old blocks).section(at), before.section(at), row, sources)
+    }
+  }
+}
+
+// The slivers have no checksums, and are only passed for the caller's claims.
+fn check_rebuilt(repair: Repair, _slivers: [Stream], share: Stream) fails Problem {
+  claim succeeds == (checksum_of(share.bytes) == repair.manifest.share_checksums[repair.lost])
+
+  if share.checksum != repair.manifest.share_checksums[repair.lost] { fail :damaged_sliver }
 }
 
 fn first_blocks(count: Size) -> List<u32> {

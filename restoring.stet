@@ -27,7 +27,14 @@ pub fn restore<E>(
   solver = Solver.new(code, chosen)
   data_blocks = code.data_blocks()
   var collection = Stream.new(), shares = List.filled(code.needed, Stream.new())
-  each_stripe(manifest, data_blocks + code.needed * code.helpers, (_done, edit blocks) => {
+  var blocks = Blocks.new(data_blocks + code.needed * code.helpers, stripe_width(manifest, 0))
+  var done = 0
+  while done < manifest.sliver_size() {
+    invariant is_between_stripes(manifest, done)
+      and blocks.count == data_blocks + code.needed * code.helpers
+    decreases manifest.sliver_size() - done
+
+    blocks.narrow(stripe_width(manifest, done))
     for slot, library in chosen {
       edit share = blocks.span(data_blocks + slot * code.helpers, code.helpers)
       filled = shares[slot].fill(edit share, (at, edit into) => source(library, at, edit into))
@@ -39,7 +46,8 @@ pub fn restore<E>(
     // This leaves out the last stripe's padding.
     bytes = blocks.span(0, data_blocks).first_items(manifest.size - collection.size)
     collection.write(bytes, sink)
-  })
+    done += blocks.width
+  }
 
   for slot, library in chosen { check_share(manifest, library, shares[slot]) }
   if collection.checksum != manifest.checksum { fail Problem.wrong_manifest }

@@ -50,3 +50,140 @@ proof fn summary_is_sliver(code: Code, helper: Int, lost: Int, share: [u8], sliv
     }
   }
 }
+
+// A cross section of the buffer still has its slivers' bytes, and then the first `rows` entries of
+// the weights times those.
+spec fn is_applied(weights: [Row], before: [u8], after: [u8], rows: Int) -> Bool {
+  count = weights.size
+  before.size == 2 * count
+    and after.size == before.size
+    and after[..count] == before[..count]
+    and every row in 0..rows {
+      entry(after, count + row) == entry(applied(weights, before[..count]), row)
+    }
+}
+
+proof fn applies_row(weights: [Row], first: [u8], now: [u8], row: Int, sources: [u32]) {
+  spec count = weights.size
+
+  require is_applied(weights, first, now, row), 0 <= row < count
+  require matrix.is_square(weights, count), are_first_blocks(sources, count)
+
+  claim is_applied(weights, first, combined(now, count + row, weights[row], sources), row + 1)
+
+  prove picked(now, sources) == now[..count]
+}
+
+// Each sliver's byte for one matrix.
+spec fn received(slivers: [Stream], at: Int) -> [u8] {
+  opaque
+
+  claim result.size == slivers.size
+  claim every slot, sliver in slivers { result[slot] == entry(sliver.bytes, at) }
+
+  slivers.map(sliver => entry(sliver.bytes, at))
+}
+
+// Each of the share's first `done` rows is the weights times what was received for it.
+spec fn is_rebuilt(code: Code, weights: [Row], slivers: [Stream], share: [u8], done: Int) -> Bool {
+  rows = rows_in(code, share)
+  slivers.size == code.helpers
+    and share.size == done * code.helpers
+    and rows.size == done
+    and (every sliver in slivers { sliver.bytes.size == done })
+    and every at, row in rows { row == applied(weights, received(slivers, at)) }
+}
+
+proof fn rebuilt_grows(
+  code: Code,
+  weights: [Row],
+  earlier: [Stream],
+  slivers: [Stream],
+  share: [u8],
+  before: Blocks,
+  after: Blocks,
+  done: Int,
+) {
+  spec count = code.helpers
+
+  require is_rebuilt(code, weights, earlier, share, done), done % code.block_size == 0
+  require weights.size == count, before.count == 2 * count, 0 < before.width <= code.block_size
+  require after.count == before.count, after.width == before.width
+  require have_read(earlier, slivers, before, 0, 1, count)
+  require every at in 0..after.width {
+    is_applied(weights, before.section(at), after.section(at), count)
+  }
+
+  claim is_rebuilt(code, weights, slivers, share + after.span(count, count), done + after.width)
+
+  stripes.adds_stripe(share, after.span(count, count), after, count, count, code.block_size, done)
+  prove every slot, sliver in slivers {
+    sliver.bytes.size == done + after.width
+      and sliver.bytes == earlier[slot].bytes + before.span(slot, 1)
+  }
+
+  rows = rows_in(code, share + after.span(count, count))
+  prove every at, row in rows { row == applied(weights, received(slivers, at)) } by {
+    if at < done {
+      prove row == rows_in(code, share)[at] and received(slivers, at) == received(earlier, at)
+    } else {
+      prove every slot in 0..count {
+        received(slivers, at)[slot] == before.section(at - done)[slot]
+      } by {
+        prove slivers[slot].bytes[at] == before.span(slot, 1)[at - done]
+      }
+
+      prove received(slivers, at) == before.section(at - done)[..count]
+      prove is_applied(weights, before.section(at - done), after.section(at - done), count)
+      prove after.section(at - done)[count..count + count]
+        == applied(weights, received(slivers, at))
+    }
+  }
+}
+
+proof fn rebuilt_is_identical(
+  repair: Repair,
+  equations: [Row],
+  weights: [Row],
+  slivers: [Stream],
+  share: [u8],
+  done: Int,
+  collection: [u8],
+  lost: [u8],
+) {
+  spec code = repair.manifest.code
+
+  require is_rebuilt(code, weights, slivers, share, done), matrix.undoes(weights, equations)
+  require equations.size == code.helpers
+  require every slot, helper in repair.helpers { equations[slot] == code.weights(helper) }
+  require are_slivers(repair, collection, slivers), is_share(code, repair.lost, collection, lost)
+
+  claim share == lost
+
+  matrices = matrices_in(code, collection)
+  prove is_sliver(code, repair.helpers[0], repair.lost, collection, slivers[0].bytes)
+  prove matrices.size == done
+  prove every at, data in matrices {
+    rows_in(code, share)[at] == row_of(code, repair.lost, data)
+  } by {
+    row = row_of(code, repair.lost, data)
+    prove every slot, helper in repair.helpers {
+      received(slivers, at)[slot] == applied(equations, row)[slot]
+    } by {
+      unfold is_sliver(code, helper, repair.lost, collection, slivers[slot].bytes)
+      format.is_symmetric(code, helper, repair.lost, data)
+    }
+
+    prove received(slivers, at) == applied(equations, row)
+    unfold matrix.undoes(weights, equations)
+    prove applied(weights, applied(equations, row)) == row
+  }
+
+  prove is_share(code, repair.lost, collection, share)
+  format.shares_are_unique(code, repair.lost, collection, share, lost)
+}
+
+proof fn payload_adds_up(slivers: [Stream], size: Int) {
+  require every sliver in slivers { sliver.size == size }
+  claim payload(slivers) == slivers.size * size
+}

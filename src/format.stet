@@ -73,3 +73,65 @@ pub spec fn is_sliver(code: Code, helper: Int, lost: Int, collection: [u8], sliv
     sliver[at] == dot(code.weights(lost), row_of(code, helper, data), code.helpers)
   }
 }
+
+// Since M is symmetric, w(a) * M * w(b) is w(b) * M * w(a). That's what makes a repair work.
+pub proof fn is_symmetric(code: Code, a: Int, b: Int, data: [u8]) {
+  claim dot(code.weights(b), row_of(code, a, data), code.helpers)
+    == dot(code.weights(a), row_of(code, b, data), code.helpers)
+
+  sums_swap(code, a, b, data, code.helpers)
+  vectors.same_terms(
+    code.weights(b),
+    row_of(code, a, data),
+    partial_row(code, a, data, code.helpers),
+    code.weights(b),
+    code.helpers,
+  )
+}
+
+// The weighted sum of M's first `rows` rows.
+spec fn partial_row(code: Code, library: Int, data: [u8], rows: Int) -> [u8] {
+  opaque
+
+  claim result.size == code.helpers
+  claim every column, byte in result {
+    byte == dot(code.weights(library), column_of(code, data, column), rows)
+  }
+
+  range_list(0, code.helpers)
+    .map(column => dot(code.weights(library), column_of(code, data, column), rows))
+}
+
+proof fn sums_swap(code: Code, a: Int, b: Int, data: [u8], rows: Int) {
+  require 0 <= rows <= code.helpers
+  claim dot(partial_row(code, a, data, rows), code.weights(b), code.helpers)
+    == dot(code.weights(a), row_of(code, b, data), rows)
+
+  (sum, d) = (partial_row(code, a, data, rows), code.helpers)
+  if rows == 0 {
+    vectors.one_term(sum, code.weights(b), d, -1)
+    return
+  }
+
+  row = rows - 1
+  sums_swap(code, a, b, data, row)
+  prove every column in 0..d {
+    column_of(code, data, column)[row] == column_of(code, data, row)[column]
+  }
+
+  vectors.is_linear(
+    sum,
+    partial_row(code, a, data, row),
+    code.weights(a)[row],
+    column_of(code, data, row),
+    code.weights(b),
+    d,
+  )
+  vectors.same_terms(
+    column_of(code, data, row),
+    code.weights(b),
+    code.weights(b),
+    column_of(code, data, row),
+    d,
+  )
+}
