@@ -10,10 +10,10 @@
 pub module
 
 part encoding, restoring, planning, repairing
-part proofs/encoding, proofs/repairing
+part proofs/encoding, proofs/repairing, proofs/solving
 
 import ./src/blocks { Blocks, Width, combined }
-import ./src/code as codes { column_blocks, weights_of }
+import ./src/code as codes { column_blocks, position, weights_of }
 import ./src/format { column_of, is_share, is_sliver, matrices_in, row_of, rows_in }
 import ./src/manifest as manifests
 import ./src/matrix { Row, applied }

@@ -54,7 +54,14 @@ pub fn restore<E>(
 }
 
 // Recovers a stripe's data, in a buffer that has room for it and then holds the chosen shares.
-type Solver { weights: List<Row>, columns: List<Column> }
+type Solver {
+  weights: List<Row>,
+  columns: List<Column>,
+  code: ProofOnly<Code>,
+  chosen: ProofOnly<List<Int>>,
+  equations: ProofOnly<List<Row>>,
+}
+  claim @is_for(@code, @chosen)
 
 // The blocks that are known about one column of the matrix, and those to be worked out from them.
 type Column { known: List<u32>, unknown: List<u32> }
@@ -64,6 +71,7 @@ type Column { known: List<u32>, unknown: List<u32> }
 // solved, symmetry gives them for the columns on the left.
 fn Solver.new(code: Code, chosen: [Int]) -> Solver {
   proved require code.are_libraries(chosen) and chosen.size == code.needed
+  claim result.code == code and result.chosen == chosen
 
   (k, d) = (code.needed, code.helpers)
   equations = List.filled_by(d, at => {
@@ -72,6 +80,9 @@ fn Solver.new(code: Code, chosen: [Int]) -> Solver {
 
   var columns = List<Column>()
   for column in reverse 0..d {
+    invariant columns.size == d - column
+      and every at, plan in columns { is_plan(code, d - 1 - at, plan) }
+
     entries = column_blocks(code, column)
     var known = List.filled_by(k, slot => u32(code.data_blocks() + slot * d + column))
     known.extend(entries[k..])
@@ -81,15 +92,69 @@ fn Solver.new(code: Code, chosen: [Int]) -> Solver {
   }
 
   proof codes.shares_are_independent(code, chosen, equations)
-  Solver { weights: solution(equations), columns }
+  Solver {
+    weights: solution(equations),
+    columns,
+    code: proof_only(code),
+    chosen: proof_only(chosen),
+    equations: proof_only(equations),
+  }
 }
 
 fn Solver.solve(self, edit blocks: Blocks) {
+  spec first = old blocks
+  proved require blocks.count == @code.data_blocks() + @code.needed * @code.helpers
   claim never allocates
+  claim blocks.count == first.count and blocks.width == first.width
+  claim every at in 0..blocks.width {
+    is_recovered(@code, @chosen, first.section(at), blocks.section(at))
+  }
 
-  for column in @columns {
-    for row, target in column.unknown {
-      blocks.combine(target, @weights[row][..column.known.size], column.known)
+  prove @has_reached(first, blocks, @code.helpers - 1, 0) by {
+    prove every at in 0..blocks.width {
+      is_solved(@code, @chosen, first.section(at), blocks.section(at), @code.helpers - 1, 0)
+    } by {
+      solving_starts(@code, @chosen, first.section(at))
     }
+  }
+
+  for done, column in @columns {
+    spec index = @code.helpers - 1 - done
+
+    invariant @has_reached(first, blocks, index, 0)
+
+    for row, target in column.unknown {
+      invariant @has_reached(first, blocks, index, row)
+
+      spec before = blocks
+      proof plan_is_safe(@code, index, column, row)
+      blocks.combine(target, @weights[row][..column.known.size], column.known)
+      prove every at in 0..blocks.width {
+        is_solved(@code, @chosen, first.section(at), blocks.section(at), index, row + 1)
+      } by {
+        solves_entry(
+          self,
+          @code,
+          @chosen,
+          first.section(at),
+          before.section(at),
+          index,
+          column,
+          row,
+        )
+      }
+    }
+
+    prove every at in 0..blocks.width {
+      is_solved(@code, @chosen, first.section(at), blocks.section(at), index - 1, 0)
+    } by {
+      column_ends(@code, @chosen, first.section(at), blocks.section(at), index)
+    }
+  }
+
+  prove every at in 0..blocks.width {
+    is_recovered(@code, @chosen, first.section(at), blocks.section(at))
+  } by {
+    solving_ends(@code, @chosen, first.section(at), blocks.section(at))
   }
 }
