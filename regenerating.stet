@@ -10,7 +10,7 @@
 pub module
 
 part encoding, restoring, planning, repairing
-part proofs/encoding, proofs/repairing, proofs/solving
+part proofs/encoding, proofs/repairing, proofs/solving, proofs/restoring
 
 import ./src/blocks { Blocks, Width, combined }
 import ./src/code as codes { column_blocks, position, weights_of }

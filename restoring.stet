@@ -11,6 +11,21 @@ pub fn restore<E>(
   source: fn(Int, Int, edit [u8]) -> Int fails E,
   sink: fn([u8]) fails E,
 ) fails E | Problem {
+  // It writes as many bytes as the collection had. If what it read was those libraries' shares of a
+  // collection of that size, then what it wrote is that collection.
+  claim if succeeds { check_restored returned _ }
+  claim before check_restored(used, chosen, shares, restored) {
+    used == manifest
+      and chosen == libraries.first_items(manifest.code.needed)
+      and restored.size == manifest.size
+      and every collection: List<u8> {
+        if collection.size == manifest.size
+            and are_shares(manifest.code, chosen, collection, shares) {
+          restored.bytes == collection
+        }
+      }
+  }
+
   code = manifest.code
   for at, library in libraries {
     invariant code.are_libraries(libraries[..at])
@@ -29,28 +44,58 @@ pub fn restore<E>(
   var collection = Stream.new(), shares = List.filled(code.needed, Stream.new())
   var blocks = Blocks.new(data_blocks + code.needed * code.helpers, stripe_width(manifest, 0))
   var done = 0
+  spec var padded: [u8] = []
   while done < manifest.sliver_size() {
     invariant is_between_stripes(manifest, done)
       and blocks.count == data_blocks + code.needed * code.helpers
+    invariant is_restored(code, chosen, shares, padded, done)
+    invariant collection.bytes == padded.first_items(manifest.size)
     decreases manifest.sliver_size() - done
 
     blocks.narrow(stripe_width(manifest, done))
-    for slot, library in chosen {
-      edit share = blocks.span(data_blocks + slot * code.helpers, code.helpers)
-      filled = shares[slot].fill(edit share, (at, edit into) => source(library, at, edit into))
-      if filled < share.size { fail Problem.short_share(library) }
+    spec earlier = shares
+    if read_stripe(chosen, edit shares, edit blocks, data_blocks, code.helpers, source)
+        is some(library) {
+      fail Problem.short_share(library)
     }
 
+    spec before = blocks
     solver.solve(edit blocks)
+    proof restored_grows(code, chosen, earlier, shares, padded, before, blocks, done)
+    prove padded.size < manifest.size
+    spec padded = padded + blocks.span(0, data_blocks)
 
     // This leaves out the last stripe's padding.
-    bytes = blocks.span(0, data_blocks).first_items(manifest.size - collection.size)
-    collection.write(bytes, sink)
+    collection.write(blocks.span(0, data_blocks).first_items(manifest.size - collection.size), sink)
     done += blocks.width
   }
 
+  prove every original: List<u8> {
+    if original.size == manifest.size and are_shares(code, chosen, original, shares) {
+      collection.bytes == original
+    }
+  } by {
+    restored_is_exact(manifest, chosen, shares, padded, original)
+  }
+
+  check_restored(manifest, chosen, shares, collection)
+}
+
+spec fn are_shares(code: Code, chosen: [Int], collection: [u8], shares: [Stream]) -> Bool {
+  shares.size == chosen.size
+    and every slot, library in chosen { is_share(code, library, collection, shares[slot].bytes) }
+}
+
+fn check_restored(manifest: Manifest, chosen: [Int], shares: [Stream], collection: Stream)
+    fails Problem {
+  proved require manifest.code.are_libraries(chosen) and shares.size == chosen.size
+  claim succeeds
+    == (checksum_of(collection.bytes) == manifest.checksum and every slot, library in chosen {
+      checksum_of(shares[slot].bytes) == manifest.share_checksums[library]
+    })
+
   for slot, library in chosen { check_share(manifest, library, shares[slot]) }
-  if collection.checksum != manifest.checksum { fail Problem.wrong_manifest }
+  if collection.checksum != manifest.checksum { fail :wrong_manifest }
 }
 
 // Recovers a stripe's data, in a buffer that has room for it and then holds the chosen shares.

@@ -44,7 +44,8 @@ pub fn Blocks.span(self, first: Int, count: Int) -> edit [u8] {
 // the sources.
 pub fn Blocks.combine(edit self, target: u32, weights: [u8], sources: [u32]) {
   require weights.size == sources.size
-  require target < @count and every source in sources { source < @count and source != target }
+  proved require target < @count
+    and every source in sources { source < @count and source != target }
   claim never allocates
   claim @count == old @count and @width == old @width
   claim every at in 0..@width {
