@@ -28,13 +28,10 @@ pub fn encode<E>(
   var blocks = Blocks.new(data_blocks + code.helpers, code.block_size)
   var collection = Stream.new(), shares = List.filled(code.libraries, Stream.new())
   spec var done = 0
-  proof nothing_is_encoded(code)
   loop {
+    // What's been read so far is `done` matrices, in whole stripes.
+    invariant done >= 0 and done % code.block_size == 0 and collection.size == done * data_blocks
     invariant blocks.count == data_blocks + code.helpers and blocks.width == code.block_size
-    invariant done >= 0
-      and done % code.block_size == 0
-      and collection.bytes.size == done * data_blocks
-    invariant shares.size == code.libraries
     invariant every library, share in shares {
       is_share(code, library, collection.bytes, share.bytes)
     }
@@ -51,11 +48,7 @@ pub fn encode<E>(
     }
 
     proof stripes.adds_stripe(earlier, stripe, blocks, 0, data_blocks, code.block_size, done)
-    spec width = blocks.width
     for library, row in weights {
-      invariant blocks.count == data_blocks + code.helpers and blocks.width == width
-      invariant has_data(code, blocks, collection.bytes, done)
-      invariant shares.size == code.libraries
       invariant every other, share in shares {
         is_share(code, other, if other < library { collection.bytes } else { earlier }, share.bytes)
       }
@@ -99,7 +92,6 @@ fn encode_stripe(edit blocks: Blocks, code: Code, weights: Row, columns: [List<u
 
   data_blocks = code.data_blocks()
   for column, entries in columns {
-    invariant blocks.count == old blocks.count and blocks.width == old blocks.width
     invariant every at in 0..blocks.width {
       is_encoded(code, weights, (old blocks).section(at), blocks.section(at), column)
     }

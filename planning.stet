@@ -102,6 +102,7 @@ fn available(lost: Int, costs: [Int?]) -> List<Offer> {
 
   var offers = List<Offer>()
   for library, entry in costs {
+    // The offers so far are from lower numbers, so the list stays in order.
     invariant every offer in offers {
       0 <= offer.library < library and offer.library != lost and costs[offer.library] == offer.cost
     }

@@ -55,20 +55,11 @@ fn read_stripe<E>(
   }
 
   for slot, library in libraries {
-    invariant blocks.count == old blocks.count and blocks.width == old blocks.width
     invariant have_read(old streams, streams, blocks, first, count, slot)
 
-    spec before = blocks
-    spec earlier = streams
     edit into = blocks.span(first + slot * count, count)
     filled = streams[slot].fill(edit into, (at, edit rest) => source(library, at, edit rest))
     if filled < into.size { return library }
-    prove every other in 0..slot {
-      blocks.span(first + other * count, count) == before.span(first + other * count, count)
-    } by {
-      prove first + other * count + count <= first + slot * count
-      prove (first + other * count + count) * blocks.width <= (first + slot * count) * blocks.width
-    }
   }
 
   none

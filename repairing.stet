@@ -162,7 +162,6 @@ fn rebuild_stripe(edit blocks: Blocks, weights: [Row], sources: [u32]) {
   }
 
   for row, factors in weights {
-    invariant blocks.count == old blocks.count and blocks.width == old blocks.width
     invariant every at in 0..blocks.width {
       is_applied(weights, (old blocks).section(at), blocks.section(at), row)
     }

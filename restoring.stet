@@ -155,14 +155,6 @@ fn Solver.solve(self, edit blocks: Blocks) {
     is_recovered(@code, @chosen, first.section(at), blocks.section(at))
   }
 
-  prove @has_reached(first, blocks, @code.helpers - 1, 0) by {
-    prove every at in 0..blocks.width {
-      is_solved(@code, @chosen, first.section(at), blocks.section(at), @code.helpers - 1, 0)
-    } by {
-      solving_starts(@code, @chosen, first.section(at))
-    }
-  }
-
   for done, column in @columns {
     spec index = @code.helpers - 1 - done
 
@@ -188,12 +180,6 @@ fn Solver.solve(self, edit blocks: Blocks) {
           row,
         )
       }
-    }
-
-    prove every at in 0..blocks.width {
-      is_solved(@code, @chosen, first.section(at), blocks.section(at), index - 1, 0)
-    } by {
-      column_ends(@code, @chosen, first.section(at), blocks.section(at), index)
     }
   }
 

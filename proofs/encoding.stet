@@ -54,12 +54,6 @@ spec fn has_data(code: Code, blocks: Blocks, collection: [u8], done: Int) -> Boo
     }
 }
 
-proof fn nothing_is_encoded(code: Code) {
-  claim every library in 0..code.libraries { is_share(code, library, [], []) }
-
-  prove matrices_in(code, []).size == 0 and rows_in(code, []).size == 0
-}
-
 proof fn share_grows(
   code: Code,
   library: Int,
@@ -85,26 +79,14 @@ proof fn share_grows(
   claim has_data(code, after, collection, done)
   claim is_share(code, library, collection, share + after.span(size, code.helpers))
 
-  unfold is_share(code, library, earlier, share)
   stripe = after.span(size, code.helpers)
   stripes.adds_stripe(share, stripe, after, size, code.helpers, code.block_size, done)
   rows = rows_in(code, share + stripe)
   prove every at, data in matrices_in(code, collection) {
     rows[at] == row_of(code, library, data)
   } by {
-    if at < done {
-      prove rows[at] == rows_in(code, share)[at] and data == matrices_in(code, earlier)[at]
-    } else {
-      prove is_encoded(
-        code,
-        code.weights(library),
-        before.section(at - done),
-        after.section(at - done),
-        code.helpers,
-      )
+    if at >= done {
       prove after.section(at - done)[size..size + code.helpers] == row_of(code, library, data)
     }
   }
-
-  prove (share + stripe).size == rows.size * code.helpers
 }

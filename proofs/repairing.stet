@@ -33,10 +33,7 @@ proof fn sliver_grows(
   stripes.adds_stripe(share, before.span(0, count), before, 0, count, code.block_size, sliver.size)
   (rows, longer) = (rows_in(code, share + before.span(0, count)), sliver + after.span(count, 1))
   prove every at, row in rows { longer[at] == dot(code.weights(lost), row, count) } by {
-    if at < sliver.size {
-      prove row == rows_in(code, share)[at]
-    } else {
-      prove longer[at] == after.section(at - sliver.size)[count]
+    if at >= sliver.size {
       prove picked(before.section(at - sliver.size), sources) == row
     }
   }
@@ -117,10 +114,6 @@ proof fn rebuilt_grows(
   claim is_rebuilt(code, weights, slivers, share + after.span(count, count), done + after.width)
 
   stripes.adds_stripe(share, after.span(count, count), after, count, count, code.block_size, done)
-  prove every slot, sliver in slivers {
-    sliver.bytes.size == done + after.width
-      and sliver.bytes == earlier[slot].bytes + before.span(slot, 1)
-  }
 
   rows = rows_in(code, share + after.span(count, count))
   prove every at, row in rows { row == applied(weights, received(slivers, at)) } by {
@@ -134,9 +127,6 @@ proof fn rebuilt_grows(
       }
 
       prove received(slivers, at) == before.section(at - done)[..count]
-      prove is_applied(weights, before.section(at - done), after.section(at - done), count)
-      prove after.section(at - done)[count..count + count]
-        == applied(weights, received(slivers, at))
     }
   }
 }
@@ -170,16 +160,12 @@ proof fn rebuilt_is_identical(
     prove every slot, helper in repair.helpers {
       received(slivers, at)[slot] == applied(equations, row)[slot]
     } by {
-      unfold is_sliver(code, helper, repair.lost, collection, slivers[slot].bytes)
       format.is_symmetric(code, helper, repair.lost, data)
     }
 
     prove received(slivers, at) == applied(equations, row)
-    unfold matrix.undoes(weights, equations)
-    prove applied(weights, applied(equations, row)) == row
   }
 
-  prove is_share(code, repair.lost, collection, share)
   format.shares_are_unique(code, repair.lost, collection, share, lost)
 }
 

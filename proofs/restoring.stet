@@ -59,9 +59,7 @@ proof fn share_has_grown(
   claim has_grown(code, earlier[slot].bytes, shares[slot].bytes, blocks, slot, done)
 
   first = code.data_blocks() + slot * code.helpers
-  prove 0 <= first and first + code.helpers <= blocks.count
   stripe = blocks.span(first, code.helpers)
-  prove shares[slot].bytes == earlier[slot].bytes + stripe
   stripes.adds_stripe(
     earlier[slot].bytes,
     stripe,
@@ -106,16 +104,10 @@ proof fn restored_grows(
     is_only_data(code, chosen, shares, at, found)
   } by {
     if at < done {
-      prove found == matrices_in(code, padded)[at]
       unfold is_only_data(code, chosen, earlier, at, found)
-      prove every slot, share in shares {
-        rows_in(code, share.bytes).get(at) == rows_in(code, earlier[slot].bytes).get(at)
-      }
 
       prove every data: List<u8> {
         if have_rows(code, chosen, shares, at, data) { found == data }
-      } by {
-        prove have_rows(code, chosen, earlier, at, data)
       }
     } else {
       unfold is_recovered(code, chosen, before.section(at - done), after.section(at - done))
@@ -123,7 +115,6 @@ proof fn restored_grows(
         if have_rows(code, chosen, shares, at, data) { found == data }
       } by {
         unfold holds_rows(code, chosen, before.section(at - done), data)
-        prove holds_rows(code, chosen, before.section(at - done), data)
       }
     }
   }
@@ -145,20 +136,13 @@ proof fn restored_is_exact(
 
   claim collection == padded.first_items(manifest.size)
 
-  format.size_of_share(code, chosen[0], collection, shares[0].bytes)
   prove every at, data in matrices_in(code, collection) {
     matrices_in(code, padded)[at] == data
   } by {
     prove every slot, share in shares {
       rows_in(code, share.bytes).get(at) == row_of(code, chosen[slot], data)
-    } by {
-      unfold is_share(code, chosen[slot], collection, share.bytes)
     }
-
-    prove have_rows(code, chosen, shares, at, data)
-    unfold is_only_data(code, chosen, shares, at, matrices_in(code, padded)[at])
   }
 
-  prove matrices_in(code, collection) == matrices_in(code, padded)
   stripes.same_sections(collection, padded, code.data_blocks(), code.block_size)
 }

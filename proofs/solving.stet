@@ -77,30 +77,14 @@ spec fn is_recovered(code: Code, chosen: [Int], first: [u8], now: [u8]) -> Bool 
   }
 }
 
-proof fn solving_starts(code: Code, chosen: [Int], section: [u8]) {
-  claim is_solved(code, chosen, section, section, code.helpers - 1, 0)
-}
-
-proof fn column_ends(code: Code, chosen: [Int], first: [u8], now: [u8], column: Int) {
-  require is_solved(code, chosen, first, now, column, min(column + 1, code.needed))
-  claim is_solved(code, chosen, first, now, column - 1, 0)
-}
-
 proof fn solving_ends(code: Code, chosen: [Int], first: [u8], now: [u8]) {
   require is_solved(code, chosen, first, now, -1, 0)
   claim is_recovered(code, chosen, first, now)
 
-  unfold is_solved(code, chosen, first, now, -1, 0)
   prove every data: List<u8> {
     if holds_rows(code, chosen, first, data) { now.first_items(data.size) == data }
   } by {
-    unfold holds_rows(code, chosen, first, data)
-    prove has_entries(code, now, data, -1, 0)
     codes.covers_data(code, now, data)
-    prove data.size <= now.size
-    prove every block in 0..data.size { now[block] == data[block] } by {
-      prove entry(now, block) == entry(data, block)
-    }
   }
 }
 
@@ -115,12 +99,7 @@ proof fn plan_is_safe(code: Code, column: Int, plan: Column, row: Int) {
   prove every at, block in plan.known {
     block != plan.unknown[row] and block < code.data_blocks() + code.needed * code.helpers
   } by {
-    if at < code.needed {
-      prove 0 <= at * code.helpers + column < code.needed * code.helpers
-    } else {
-      codes.is_in_data(code, at, column)
-      codes.positions_rise(code, row, column, column, at)
-    }
+    if at >= code.needed { codes.positions_rise(code, row, column, column, at) }
   }
 }
 
@@ -142,7 +121,6 @@ proof fn solves_entry(
   spec next = combined(now, plan.unknown[row], solver.weights[row][..plan.known.size], plan.known)
   claim is_solved(code, chosen, first, next, column, row + 1)
 
-  unfold is_solved(code, chosen, first, now, column, row)
   codes.is_in_data(code, row, column)
   prove every data: List<u8> {
     if holds_rows(code, chosen, first, data) {
@@ -172,26 +150,20 @@ proof fn finds_entry(
   claim dot(solver.weights[row][..count], picked(now, plan.known), count)
     == entry(data, position(code, row, column))
 
-  unfold holds_rows(code, chosen, now, data)
   (k, d) = (code.needed, code.helpers)
   unknowns = column_of(code, data, column)
   results = applied(solver.equations, unknowns)
   prove every at in 0..d { results[at] == entry(picked(now, plan.known), at) } by {
     if at < k {
       prove results[at] == row_of(code, chosen[at], data)[column]
-      prove entry(now, code.data_blocks() + at * d + column) == results[at]
     } else {
       vectors.one_term(solver.equations[at], unknowns, d, at)
-      prove results[at] == unknowns[at]
       prove if column < k {
         entry(now, position(code, column, at)) == entry(data, position(code, column, at))
       }
     }
   }
 
-  unfold matrix.undoes(solver.weights, solver.equations)
-  prove applied(solver.weights, results) == unknowns
-  prove dot(solver.weights[row], results, d) == unknowns[row]
   vectors.zero_tail(solver.weights[row], results, count, d)
   vectors.same_terms(
     solver.weights[row][..count],
@@ -219,10 +191,6 @@ proof fn stores_entry(
     next == now.with_item_at(target, entry(data, target))
 
   claim holds_rows(code, chosen, next, data) and has_entries(code, next, data, column, row + 1)
-
-  unfold holds_rows(code, chosen, now, data)
-  unfold holds_rows(code, chosen, next, data)
-  prove every slot in 0..chosen.size { slot * code.helpers >= 0 }
 }
 
 spec fn Solver.has_reached(self, first: Blocks, now: Blocks, column: Int, rows: Int) -> Bool {

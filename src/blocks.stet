@@ -53,7 +53,6 @@ pub fn Blocks.combine(edit self, target: u32, weights: [u8], sources: [u32]) {
   }
 
   spec goal = Sum { bytes: @bytes, width: @width, weights, sources }
-  prove every source in sources { are_apart(source, target, @width) }
   if only_source(weights) is some(at) {
     @bytes.copy_items(sources[at] * @width, target * @width, @width)
     prove every offset in 0..@width {
@@ -61,8 +60,6 @@ pub fn Blocks.combine(edit self, target: u32, weights: [u8], sources: [u32]) {
     } by {
       vectors.one_term(weights, goal.inputs(offset), weights.size, at)
     }
-
-    prove goal.is_stored(@bytes, target, @width)
   } else {
     sum_blocks(edit @bytes, @width, target, weights, sources)
   }
@@ -114,15 +111,8 @@ simd fn sum_blocks(edit bytes: [u8], width: Width, target: u32, weights: [u8], s
       source = bytes[start..start + lanes]
       low = copy field.products[weight].low
       high = copy field.products[weight].high
-      prove every k in 0..lanes {
-        source[k] == entry(old bytes, sources[term] * width + (at + k))
-      }
 
       for k in 0..lanes {
-        invariant every j in 0..lanes {
-          sums[j] == goal.partial(at + j, if j < k { term + 1 } else { term })
-        }
-
         proof field.tables_multiply(weight, source[k])
         sums[k] ^= low[source[k] & 15] ^ high[source[k] >> 4]
       }
@@ -134,14 +124,13 @@ simd fn sum_blocks(edit bytes: [u8], width: Width, target: u32, weights: [u8], s
   }
 
   for at in whole..width {
+    // This carries on from where the vectors stopped.
     invariant goal.is_stored(bytes, target, at)
 
     var sum: u8 = 0
     for term, weight in weights {
       invariant sum == goal.partial(at, term)
 
-      prove are_apart(sources[term], target, width)
-      proof field.tables_multiply(weight, entry(old bytes, sources[term] * width + at))
       sum ^= field.products[weight].times(bytes[sources[term] * width + at])
     }
 

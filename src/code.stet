@@ -59,7 +59,6 @@ fn default_block_size(needed: Count, helpers: Count) -> Int {
 fn entries_in_rows(rows: Int, columns: Int) -> Int {
   claim if rows >= 0 { result == row_start(rows, columns) }
 
-  proof if rows >= 0 { row_start_is(rows, columns) }
   rows * columns - rows * (rows - 1) / 2
 }
 
@@ -141,7 +140,6 @@ fn lagrange_basis(nodes: Count, node: u8, x: u8) -> u8 {
 
     if other == node { continue }
     proof field.tables_multiply(x ^ u8(other), above)
-    proof field.tables_multiply(node ^ u8(other), below)
     above = field.products[x ^ u8(other)].times(above)
     below = field.products[node ^ u8(other)].times(below)
   }

@@ -68,11 +68,7 @@ pub spec fn times(a: u8, b: u8) -> u8 {
 
 pub proof fn commutes(a: u8, b: u8) {
   about times(a, b)
-  claim times(a, b) == times(b, a) by {
-    unfold times(a, b)
-    unfold times(b, a)
-    is_a_field(a, b, 0)
-  }
+  claim times(a, b) == times(b, a) by { is_a_field(a, b, 0) }
 }
 
 pub proof fn has_zero_and_one(a: u8, b: u8) {
@@ -81,10 +77,8 @@ pub proof fn has_zero_and_one(a: u8, b: u8) {
   claim if b == 1 { times(a, b) == a }
   claim (times(a, b) == 0) == (a == 0 or b == 0)
 
-  unfold times(a, b)
   prove if a == 1 { multiply(a, b) == b } by bits
   prove if b == 1 { multiply(a, b) == a } by bits
-  prove (multiply(a, b) == 0) == (a == 0 or b == 0) by bits
 }
 
 pub proof fn distributes(a: u8, b: u8, c: u8) {

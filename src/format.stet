@@ -60,8 +60,6 @@ pub proof fn shares_are_unique(code: Code, library: Int, collection: [u8], a: [u
   require is_share(code, library, collection, a), is_share(code, library, collection, b)
   claim a == b
 
-  prove a.size == b.size and rows_in(code, a) == rows_in(code, b)
-
   stripes.same_sections(a, b, code.helpers, code.block_size)
 }
 

@@ -68,8 +68,8 @@ pub fn inverse(rows: [Row]) -> List<Row>? {
   size = rows.size
   var work = List.filled_by(size, at => rows[at] + unit_row(size, at))
   spec start = work
-  prove is_beside_identity(start, rows)
   for column in 0..size {
+    // The columns so far are the identity's, and the equations have the solutions that they had.
     invariant is_reduced(work, size, column) and same_solutions(work, start)
 
     proof if every row in work[column..] { row[column] == 0 } {
@@ -77,9 +77,7 @@ pub fn inverse(rows: [Row]) -> List<Row>? {
     }
 
     found = try work[column..].find_where(row => row[column] != 0)
-    spec before = work
     work.swap(column, column + found)
-    proof swap_keeps_solutions(before, work, start, column, column + found)
     spec swapped = work
     eliminate(edit work, column)
     proof elimination_reduces(swapped, work, column)

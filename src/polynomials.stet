@@ -50,7 +50,6 @@ pub proof fn value_with_root(p: [u8], root: u8, x: u8) {
   claim value(with_root(p, root), x) == times(x ^ root, value(p, x))
 
   values_add([0] + p, root, p, x)
-  prove ([u8(0)] + p)[1..] == p
   field.distributes(value(p, x), x, root)
 }
 
@@ -86,7 +85,6 @@ proof fn division_step(first: u8, at_x: u8, at_root: u8, divided: u8, root: u8, 
   field.distributes(at_x, x, root)
   field.regroups(x ^ root, root, divided)
   field.distributes(root, at_x, at_root)
-  prove times(x ^ root, times(root, divided)) == times(root, at_x) ^ times(root, at_root)
 }
 
 // A polynomial that has as many different roots as coefficients is zero everywhere.

@@ -72,17 +72,7 @@ pub fn Stream.fill<E>(edit self, edit into: [u8], source: fn(Int, edit [u8]) -> 
 fn Stream.record(edit self, bytes: [u8]) {
   claim @bytes == old @bytes + bytes
 
-  proof checksum_continues(@bytes, bytes)
   @size += bytes.size
   @checksum = crc.crc32c(@checksum, bytes)
   @bytes = proof_only(@bytes + bytes)
-}
-
-proof fn checksum_continues(first: [u8], second: [u8]) {
-  claim crc.crc32c_of(checksum_of(first), second) == checksum_of(first + second)
-
-  (both, start, polynomial) = (first + second, u32.max_value(), u32(0x82f6_3b78))
-  prove both[..first.size] == first and both[first.size..] == second
-  crc.register_after_prefix(start, polynomial, both, first.size, first.size)
-  crc.register_after_split(start, polynomial, both, first.size, second.size)
 }

@@ -35,20 +35,9 @@ proof fn appends(bytes: [u8], stripe: [u8], count: Int, block_size: Int, stripes
   claim sections(bytes + stripe, count, block_size)
     == sections(bytes, count, block_size) + stripe_sections(stripe, count)
 
-  unfold sections(bytes + stripe, count, block_size)
-  unfold sections(bytes, count, block_size)
-  if stripes == 0 {
-    unfold sections([], count, block_size)
-    prove bytes + stripe == stripe
-      and stripe[..stripe.size] == stripe
-      and stripe[stripe.size..] == []
-    return
-  }
+  if stripes == 0 { return }
 
   size = count * block_size
-  prove size <= bytes.size
-  prove (bytes + stripe)[..size] == bytes[..size]
-    and (bytes + stripe)[size..] == bytes[size..] + stripe
   appends(bytes[size..], stripe, count, block_size, stripes - 1)
 }
 
@@ -78,21 +67,7 @@ pub proof fn adds_stripe(
     after[matrix] == blocks.section(matrix - done)[first..first + count]
   }
 
-  prove before.size == (done / block_size) * (count * block_size)
-  prove width * count <= count * block_size
   appends(before, stripe, count, block_size, done / block_size)
-  prove sections(before, count, block_size).size == done
-  prove stripe_sections(stripe, count).size == width
-  prove every at in 0..width {
-    section(stripe, count, width, at) == blocks.section(at)[first..first + count]
-  } by {
-    prove every block in 0..count {
-      section(stripe, count, width, at)[block] == blocks.section(at)[first + block]
-    } by {
-      prove 0 <= block * width + at < count * width
-      prove (first + block) * width + at == first * width + (block * width + at)
-    }
-  }
 }
 
 // Streams that hold the same matrices differ only in how much of the padding they have.
@@ -103,21 +78,9 @@ pub proof fn same_sections(a: [u8], b: [u8], count: Int, block_size: Int) {
   claim a == b[..a.size]
 
   if a.is_empty() { return }
-  unfold sections(a, count, block_size)
-  unfold sections(b, count, block_size)
   (a_size, b_size) = (min(a.size, count * block_size), min(b.size, count * block_size))
-  (a_first, b_first) = (stripe_sections(a[..a_size], count), stripe_sections(b[..b_size], count))
-  prove a_first.size == min(sections(a, count, block_size).size, block_size)
-  prove b_first.size == min(sections(b, count, block_size).size, block_size)
-  prove a_first == sections(a, count, block_size)[..a_first.size]
-  prove a_first == b_first
   same_stripe(a[..a_size], b[..b_size], count)
-  prove sections(a[a_size..], count, block_size) == sections(a, count, block_size)[a_first.size..]
-  prove sections(b[b_size..], count, block_size) == sections(b, count, block_size)[a_first.size..]
   same_sections(a[a_size..], b[b_size..], count, block_size)
-  prove every at in a_size..a.size { a[at] == b[at] } by {
-    prove a[a_size..][at - a_size] == b[b_size..][at - a_size]
-  }
 }
 
 proof fn same_stripe(a: [u8], b: [u8], count: Int) {
@@ -126,9 +89,6 @@ proof fn same_stripe(a: [u8], b: [u8], count: Int) {
 
   width = stripe_sections(a, count).size
   prove every at in 0..a.size { a[at] == b[at] } by {
-    prove width > 0
-    prove 0 <= at / width < count
     prove stripe_sections(a, count)[at % width][at / width] == a[at]
-    prove stripe_sections(b, count)[at % width][at / width] == b[at]
   }
 }

@@ -37,6 +37,4 @@ proof fn stored_in_section(goal: Sum, after: [u8], count: Int, target: Int, at: 
     == combined(before, target, goal.weights, goal.sources)
 
   prove picked(before, goal.sources) == goal.inputs(at)
-  prove every block in 0..count { block == target or are_apart(block, target, goal.width) }
-  prove 0 <= target * goal.width and target * goal.width + goal.width <= count * goal.width
 }

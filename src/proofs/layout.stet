@@ -1,12 +1,5 @@
 part of code
 
-proof fn row_start_is(rows: Int, columns: Int) {
-  require rows >= 0
-  claim row_start(rows, columns) == rows * columns - rows * (rows - 1) / 2
-
-  if rows > 0 { row_start_is(rows - 1, columns) }
-}
-
 proof fn rows_are_in_order(earlier: Int, later: Int, columns: Int) {
   require 0 <= earlier <= later <= columns
   claim 0 <= row_start(earlier, columns) <= row_start(later, columns)
@@ -18,7 +11,6 @@ pub proof fn is_in_data(code: Code, row: Int, column: Int) {
   claim 0 <= position(code, row, column) < code.data_blocks()
 
   top = min(row, column)
-  rows_are_in_order(top, top + 1, code.helpers)
   rows_are_in_order(top + 1, code.needed, code.helpers)
 }
 
@@ -27,8 +19,6 @@ pub proof fn positions_rise(code: Code, top: Int, right: Int, later_top: Int, la
   require 0 <= top <= right < code.helpers, 0 <= later_top <= later_right < code.helpers
   require top < later_top or (top == later_top and right < later_right)
   claim position(code, top, right) < position(code, later_top, later_right)
-
-  if top < later_top { rows_are_in_order(top + 1, later_top, code.helpers) }
 }
 
 // Each of the data's blocks is somewhere in the first `needed` rows.
@@ -60,6 +50,5 @@ proof fn covers_rows(code: Code, a: [u8], b: [u8], rows: Int) {
   } by {
     right = top + block - start
     prove top <= right < code.helpers and position(code, top, right) == block
-    prove entry(a, position(code, top, right)) == entry(b, position(code, top, right))
   }
 }

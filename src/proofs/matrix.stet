@@ -45,15 +45,6 @@ spec fn is_eliminated(before: [Row], after: [Row], column: Int) -> Bool {
     }
 }
 
-proof fn swap_keeps_solutions(before: [Row], after: [Row], start: [Row], a: Int, b: Int) {
-  require 0 <= a <= b < before.size, same_solutions(before, start)
-  require after == before.with_item_at(a, before[b]).with_item_at(b, before[a])
-  claim same_solutions(after, start)
-
-  prove after[a] == before[b] and after[b] == before[a]
-  prove every z: Row { solves(after, z) == solves(before, z) }
-}
-
 proof fn elimination_reduces(before: [Row], after: [Row], column: Int) {
   require is_eliminated(before, after, column), is_reduced(before, before.size, column)
   claim is_reduced(after, before.size, column + 1)
@@ -96,7 +87,6 @@ proof fn keeps_solution(before: [Row], after: [Row], column: Int, z: [u8]) {
     count,
   )
   vectors.one_term([], z, count, -1)
-  prove (dot(pivot, z, count) == 0) == (dot(before[column], z, count) == 0)
   prove every at, row in before {
     if at != column and dot(pivot, z, count) == 0 { dot(after[at], z, count) == dot(row, z, count) }
   } by {
@@ -166,7 +156,6 @@ proof fn right_half_undoes(rows: [Row], start: [Row], work: [Row], inverted: [Ro
       vectors.one_term(row, x + y, size, at)
       prove dot(row, x + y, size) == x[at]
       prove dot(row, x + y, 2 * size) == 0
-      prove dot(row, x + y, 2 * size) == x[at] ^ dot(inverted[at], y, size)
     }
   }
 }

@@ -12,10 +12,6 @@ pub proof fn helpers_are_independent(code: Code, helpers: [Int], rows: [Row]) {
   prove every x: Row {
     if x.size == rows.size and is_zero(applied(rows, x)) { is_zero(x) }
   } by {
-    prove every at, helper in helpers {
-      dot(code.weights(helper), x, code.helpers) == applied(rows, x)[at]
-    }
-
     only_zero_vanishes(code, helpers, x)
   }
 }
@@ -35,7 +31,6 @@ pub proof fn shares_are_independent(code: Code, chosen: [Int], rows: [Row]) {
       vectors.one_term(rows[at], x, d, at)
     }
 
-    prove every at in k..d { x[at] == 0 }
     prove every at, library in chosen {
       dot(code.weights(library), x, k) == applied(rows, x)[at]
     } by {
@@ -85,11 +80,6 @@ proof fn weights_at_node(code: Code, library: Int) {
   }
 
   field.inverts(gaps(code.nodes(library), library, point(library)))
-  prove every node in 0..code.helpers {
-    if node != library and library < code.nodes(node) {
-      gaps(code.nodes(node), node, point(library)) == 0
-    }
-  }
 }
 
 spec fn gaps_polynomial(nodes: Int, node: Int) -> [u8] {
@@ -136,5 +126,4 @@ proof fn is_value(code: Code, column: [u8], count: Int, library: Int) {
   factor = times(entry(column, node), basis_scale(nodes, node))
   polynomials.values_add(polynomial_of(code, column, node), factor, gaps_polynomial(nodes, node), x)
   field.regroups(entry(column, node), basis_scale(nodes, node), gaps(nodes, node, x))
-  prove times(factor, gaps(nodes, node, x)) == vectors.term(code.weights(library), column, node)
 }
