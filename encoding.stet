@@ -85,6 +85,7 @@ fn encode_stripe(edit blocks: Blocks, code: Code, weights: Row, columns: [List<u
   proved require weights.size == code.helpers and columns.size == code.helpers
   proved require every column, entries in columns { codes.is_column(code, column, entries) }
   claim never allocates
+  claim never panics
   claim blocks.count == old blocks.count and blocks.width == old blocks.width
   claim every at in 0..blocks.width {
     is_encoded(code, weights, (old blocks).section(at), blocks.section(at), code.helpers)

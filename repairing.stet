@@ -46,7 +46,8 @@ pub fn make_sliver<E>(
     invariant is_summary(code, lost, share.bytes, sliver.bytes)
     decreases manifest.sliver_size() - done
 
-    blocks.narrow(stripe_width(manifest, done))
+    width = stripe_width(manifest, done)
+    blocks.narrow(width)
     spec earlier = share.bytes
     edit row = blocks.span(0, count)
     if share.fill(edit row, source) < row.size { fail Problem.short_share(helper) }
@@ -55,7 +56,7 @@ pub fn make_sliver<E>(
     blocks.combine(u32(count), weights, sources)
     proof sliver_grows(code, lost, earlier, sliver.bytes, before, blocks, sources)
     sliver.write(blocks.span(count, 1), sink)
-    done += blocks.width
+    done += width
   }
 
   proof summary_is_sliver(code, helper, lost, share.bytes, sliver.bytes)
@@ -114,7 +115,8 @@ pub fn rebuild<E>(
     invariant is_rebuilt(code, weights, slivers, share.bytes, done)
     decreases manifest.sliver_size() - done
 
-    blocks.narrow(stripe_width(manifest, done))
+    width = stripe_width(manifest, done)
+    blocks.narrow(width)
     spec earlier = slivers
     if read_stripe(repair.helpers, edit slivers, edit blocks, 0, 1, source) is some(helper) {
       fail Problem.short_sliver(helper)
@@ -124,7 +126,7 @@ pub fn rebuild<E>(
     rebuild_stripe(edit blocks, weights, sources)
     proof rebuilt_grows(code, weights, earlier, slivers, share.bytes, before, blocks, done)
     share.write(blocks.span(count, count), sink)
-    done += blocks.width
+    done += width
   }
 
   prove is_rebuilt(code, weights, slivers, share.bytes, done)
@@ -153,9 +155,10 @@ spec fn are_slivers(repair: Repair, collection: [u8], slivers: [Stream]) -> Bool
 
 // Works out a stripe of the lost share, from the blocks that the helpers sent.
 fn rebuild_stripe(edit blocks: Blocks, weights: [Row], sources: [u32]) {
-  proved require blocks.count == 2 * weights.size
+  proved require weights.size <= 256 and blocks.count == 2 * weights.size
   proved require matrix.is_square(weights, weights.size) and are_first_blocks(sources, weights.size)
   claim never allocates
+  claim never panics
   claim blocks.count == old blocks.count and blocks.width == old blocks.width
   claim every at in 0..blocks.width {
     is_applied(weights, (old blocks).section(at), blocks.section(at), weights.size)

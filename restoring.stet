@@ -52,7 +52,8 @@ pub fn restore<E>(
     invariant collection.bytes == padded.first_items(manifest.size)
     decreases manifest.sliver_size() - done
 
-    blocks.narrow(stripe_width(manifest, done))
+    width = stripe_width(manifest, done)
+    blocks.narrow(width)
     spec earlier = shares
     if read_stripe(chosen, edit shares, edit blocks, data_blocks, code.helpers, source)
         is some(library) {
@@ -67,7 +68,7 @@ pub fn restore<E>(
 
     // This leaves out the last stripe's padding.
     collection.write(blocks.span(0, data_blocks).first_items(manifest.size - collection.size), sink)
-    done += blocks.width
+    done += width
   }
 
   prove every original: List<u8> {
@@ -116,6 +117,7 @@ type Column { known: List<u32>, unknown: List<u32> }
 // solved, symmetry gives them for the columns on the left.
 fn Solver.new(code: Code, chosen: [Int]) -> Solver {
   proved require code.are_libraries(chosen) and chosen.size == code.needed
+  claim never panics
   claim result.code == code and result.chosen == chosen
 
   (k, d) = (code.needed, code.helpers)
@@ -150,6 +152,7 @@ fn Solver.solve(self, edit blocks: Blocks) {
   spec first = old blocks
   proved require blocks.count == @code.data_blocks() + @code.needed * @code.helpers
   claim never allocates
+  claim never panics
   claim blocks.count == first.count and blocks.width == first.width
   claim every at in 0..blocks.width {
     is_recovered(@code, @chosen, first.section(at), blocks.section(at))

@@ -47,6 +47,7 @@ pub fn Blocks.combine(edit self, target: u32, weights: [u8], sources: [u32]) {
   proved require target < @count
     and every source in sources { source < @count and source != target }
   claim never allocates
+  claim never panics
   claim @count == old @count and @width == old @width
   claim every at in 0..@width {
     @section(at) == combined((old self).section(at), target, weights, sources)

@@ -98,6 +98,7 @@ pub fn Code.share_size(self, collection_size: Size) -> Int {
 // corner. Since M is symmetric, that's a row too.
 pub fn column_blocks(code: Code, column: Int) -> List<u32> {
   require 0 <= column < code.helpers
+  claim never panics
   claim is_column(code, column, result)
 
   height = if column < code.needed { code.helpers } else { code.needed }
@@ -118,6 +119,7 @@ pub spec fn is_column(code: Code, column: Int, blocks: [u32]) -> Bool {
 // Unlike with that matrix, the first k libraries get unit rows, and so hold the data as it is.
 pub fn weights_of(code: Code, library: Int) -> Row {
   require 0 <= library < code.libraries
+  claim never panics
   claim result == code.weights(library)
 
   List.filled_by(code.helpers, node => {
