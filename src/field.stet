@@ -37,11 +37,13 @@ pub data Products { low: [u8; 16], high: [u8; 16] }
 pub const products = all_products()
 
 fn all_products() -> [Products; 256] {
-  claim every factor, table in result { is_table_of(table, u8(factor)) }
+  claim every factor, table in result { is_table_of(table, u8(factor), 16) }
 
   var tables = [Products { low: [0; 16], high: [0; 16] }; 256]
   for factor, edit table in tables {
     for half in 0..16 {
+      invariant is_table_of(table, u8(factor), half)
+
       table.low[half] = multiply(u8(factor), u8(half))
       table.high[half] = multiply(u8(factor), u8(half * 16))
     }
@@ -112,14 +114,14 @@ pub proof fn inverts(a: u8) {
 pub proof fn tables_multiply(a: u8, b: u8) {
   claim products[a].times(b) == times(a, b)
 
-  prove is_table_of(products[a], a)
+  prove is_table_of(products[a], a, 16)
   prove b == (b & 15) ^ u8((b >> 4) * 16)
 
   distributes(a, b & 15, u8((b >> 4) * 16))
 }
 
-spec fn is_table_of(table: Products, factor: u8) -> Bool {
-  every half in 0..16 {
+spec fn is_table_of(table: Products, factor: u8, halves: Int) -> Bool {
+  halves <= 16 and every half in 0..halves {
     table.low[half] == times(factor, u8(half)) and table.high[half] == times(factor, u8(half * 16))
   }
 }

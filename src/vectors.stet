@@ -60,13 +60,24 @@ pub proof fn is_linear(sum: [u8], a: [u8], factor: u8, b: [u8], x: [u8], count: 
   if count > 0 {
     last = count - 1
     is_linear(sum, a, factor, b, x, last)
-    field.distributes(entry(x, last), entry(a, last), times(factor, entry(b, last)))
-    field.regroups(factor, entry(b, last), entry(x, last))
-    field.distributes(factor, dot(b, x, last), term(b, x, last))
-    prove term(sum, x, last) == term(a, x, last) ^ times(factor, term(b, x, last))
-    prove times(factor, dot(b, x, count))
-      == times(factor, dot(b, x, last)) ^ times(factor, term(b, x, last))
+    linear_step(
+      dot(a, x, last),
+      dot(b, x, last),
+      entry(a, last),
+      entry(b, last),
+      entry(x, last),
+      factor,
+    )
   }
+}
+
+proof fn linear_step(a_sum: u8, b_sum: u8, a: u8, b: u8, x: u8, factor: u8) {
+  claim (a_sum ^ times(factor, b_sum)) ^ times(a ^ times(factor, b), x)
+    == (a_sum ^ times(a, x)) ^ times(factor, b_sum ^ times(b, x))
+
+  field.distributes(x, a, times(factor, b))
+  field.regroups(factor, b, x)
+  field.distributes(factor, b_sum, times(b, x))
 }
 
 pub proof fn splits(a: [u8], b: [u8], first: Int, rest: Int) {

@@ -104,6 +104,11 @@ proof fn first_solutions(rows: [Row], start: [Row], x: [u8], y: [u8]) {
     vectors.same_terms(row, x + y, rows[at], x, size)
     vectors.one_term(row[size..], (x + y)[size..], size, at)
   }
+
+  // Adding and subtracting are the same.
+  prove every at, row in start {
+    (dot(row, x + y, 2 * size) == 0) == (applied(rows, x)[at] == y[at])
+  }
 }
 
 // A column with no pivot is a sum of multiples of the earlier ones.
