@@ -89,6 +89,7 @@ pub fn rebuild<E>(
   claim before check_rebuilt(used, slivers, share) {
     identical(used, repair)
       and share.size == repair.manifest.share_size()
+      and (every sliver in slivers { sliver.size == repair.manifest.sliver_size() })
       and payload(slivers) == share.size
       and every collection: List<u8> {
         every lost: List<u8> {

@@ -11,13 +11,14 @@ pub fn restore<E>(
   source: fn(Int, Int, edit [u8]) -> Int fails E,
   sink: fn([u8]) fails E,
 ) fails E | Problem {
-  // It writes as many bytes as the collection had. If what it read was those libraries' shares of a
-  // collection of that size, then what it wrote is that collection.
+  // It reads whole shares, and writes as many bytes as the collection had. If what it read was
+  // those libraries' shares of a collection of that size, then what it wrote is that collection.
   claim if succeeds { check_restored returned _ }
   claim before check_restored(used, chosen, shares, restored) {
     used == manifest
       and chosen == libraries.first_items(manifest.code.needed)
       and restored.size == manifest.size
+      and (every share in shares { share.size == manifest.share_size() })
       and every collection: List<u8> {
         if collection.size == manifest.size
             and are_shares(manifest.code, chosen, collection, shares) {
