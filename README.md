@@ -88,14 +88,25 @@ With k for `needed` and d for `helpers`, the collection is cut into stripes of B
 Library i, counting from 0, stores the d blocks of w(i)·M for each stripe, with no header. Its sliver for library f has the one block w(i)·M·w(f) for each. Arithmetic is on bytes, in GF(2⁸) modulo 0x11d. Entry j of w(i) is the value at i of the lowest polynomial that's 1 at j and 0 at the other points below k, or below d if j ≥ k. So the first k shares hold the data as it is.
 
 ## What's proved, and what's tested
-Proved:
-- `plan_repair` never chooses a dearer helper over an available cheaper one. It chooses the right number of different, available libraries, and never the lost one. It refuses only a bad library number, a list of costs of the wrong length, or too few available helpers.
-- The size that's reported for a sliver leaves room for the whole collection, with less than one matrix of padding.
-- Multiplying and inverting bytes follow the laws of a field, and summing blocks never allocates.
+Proved, for every code and every size of collection:
+- **Encoding.** If `encode` succeeds, it has written each library's share of the bytes that it read, in the format above. The manifest has their size and checksums.
+- **Exact restore.** If `restore` reads any `needed` shares of a collection to their ends, with a manifest of the same code and size, what it has written is that collection.
+- **Identical rebuild.** If `make_sliver` reads a helper's share to its end, it has written the format's sliver. If `rebuild` reads its helpers' slivers to their ends, it has written the lost share. Neither this nor exact restore relies on a checksum.
+- **Exact payload.** Each sliver has the manifest's `sliver_size()` bytes, and the ones that `rebuild` reads add up to the size of the lost share. That size leaves room for the whole collection, with less than one matrix of padding.
+- **Helpers.** `plan_repair` never chooses a dearer helper over an available cheaper one. It lists them cheapest first, and a tie goes to the lower number. It chooses the right number of different, available libraries, and never the lost one. It refuses only a bad library number, a list of costs of the wrong length, or too few available helpers.
+- **Damage.** No call succeeds on a short share or sliver, or unless each share that it read or rebuilt, and the collection that it restored, matches the manifest's CRC-32C.
+- **The arithmetic.** Bytes follow the laws of a field, the vector loop computes the weighted sum, and the equations for a restore or a repair can always be solved. Solving them never panics, and the arithmetic on a stripe never panics or allocates.
 
-Only tested:
-- Any `needed` shares restore the collection exactly, a rebuilt share is identical to the lost one, and the slivers add up to exactly its size. The tests try every set of libraries in every code of up to 7, random codes of up to 12, and a few of 256.
-- The shares match a slow encoder that has no code in common with the package, and the vector loop matches plain arithmetic.
-- Each call holds one stripe at a time, and damaged, short or mislabeled input is refused.
+The claims are at the top of each call, and src/format.stet defines a share and a sliver for them. The lemmas are in proofs/ and src/. Your own project's first `stet prove` goes over many of them again, which takes about 20 seconds.
 
-Checked on every call: each share that's read, each rebuilt share and each restored collection must match the manifest's CRC-32C. That misses about one accident in four billion, and doesn't stop a forger. Indexes and sums keep their run-time guards.
+Where the proofs stop:
+- "Read" and "written" mean the bytes that src/stream.stet notes as they pass. It's only tested that those are just the bytes that your source gave and your sink got, for the right library and offset, and that a stream ends only when its source returns 0.
+- They don't say that a call gets to the end of good input without refusing it or panicking. That's only tested, on every set of libraries in every code of up to 7, random codes of up to 12, and each library of a code of 256.
+- The claims use the package's own multiplication. That its modulus is 0x11d is only tested.
+
+Also only tested:
+- Shares and slivers match a slow version that has no code in common with the package, for each of 256 libraries. Five of the largest codes' shares match fingerprints from a separate program.
+- Memory doesn't grow with the collection. Each call holds one stripe at a time, allocates as much for 500 stripes as for 2, and stays under 32 MiB on a collection of 4.4 GB.
+- A damaged or mislabeled share or sliver is noticed, and the right `Problem` is reported.
+
+Checked on every call: the checksums, which miss about one accident in four billion and don't stop a forger, and the count that a source returns. Some indexes and sums keep their run-time guards.
