@@ -105,7 +105,7 @@ Where the proofs stop:
 - The claims use the package's own multiplication. That its modulus is 0x11d is only tested.
 
 Also only tested:
-- Shares and slivers match a slow version that has no code in common with the package, for each of 256 libraries. Five of the largest codes' shares match fingerprints from a separate program.
+- Shares and slivers match a slow version that has no code in common with the package, for each of 256 libraries. The shares of five large codes match fingerprints from a separate program.
 - Memory doesn't grow with the collection. Each call holds one stripe at a time, allocates as much for 500 stripes as for 2, and stays under 32 MiB on a collection of 4.4 GB.
 - A damaged or mislabeled share or sliver is noticed, and the right `Problem` is reported.
 

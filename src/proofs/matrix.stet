@@ -129,8 +129,13 @@ proof fn has_no_pivot(rows: [Row], start: [Row], work: [Row], column: Int) {
   prove every at, row in work { dot(row, x + y, 2 * size) == 0 } by {
     vectors.zero_tail(row, x + y, column + 1, 2 * size)
     vectors.one_term(row, x + y, column, at)
+
+    // The column's own term cancels the earlier ones.
     prove term(row, x + y, column) == row[column]
-    prove dot(row, x + y, column) == row[column]
+    prove dot(row, x + y, column) == row[column] by {
+      if at < column { prove term(row, x + y, at) == row[column] } else { prove row[column] == 0 }
+    }
+
     prove dot(row, x + y, column + 1) == 0
   }
 
