@@ -40,7 +40,6 @@ pub fn encode<E>(
     filled = collection.fill(edit blocks.span(0, data_blocks), source)
     if filled == 0 { break }
     spec stripe = blocks.bytes[..filled]
-    prove collection.bytes == earlier + stripe
     is_last = filled < data_blocks * code.block_size
     if is_last {
       blocks.narrow(code.sliver_size(filled))

@@ -112,6 +112,7 @@ pub fn rebuild<E>(
   var share = Stream.new(), slivers = List.filled(count, Stream.new())
   var blocks = Blocks.new(2 * count, stripe_width(manifest, 0)), done = 0
   while done < manifest.sliver_size() {
+    // Every stripe but the last is whole.
     invariant is_between_stripes(manifest, done) and blocks.count == 2 * count
     invariant is_rebuilt(code, weights, slivers, share.bytes, done)
     decreases manifest.sliver_size() - done

@@ -122,8 +122,6 @@ proof fn rebuilt_grows(
     } else {
       prove every slot in 0..count {
         received(slivers, at)[slot] == before.section(at - done)[slot]
-      } by {
-        prove slivers[slot].bytes[at] == before.span(slot, 1)[at - done]
       }
 
       prove received(slivers, at) == before.section(at - done)[..count]

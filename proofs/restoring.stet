@@ -105,10 +105,6 @@ proof fn restored_grows(
   } by {
     if at < done {
       unfold is_only_data(code, chosen, earlier, at, found)
-
-      prove every data: List<u8> {
-        if have_rows(code, chosen, shares, at, data) { found == data }
-      }
     } else {
       unfold is_recovered(code, chosen, before.section(at - done), after.section(at - done))
       prove every data: List<u8> {

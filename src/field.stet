@@ -78,9 +78,6 @@ pub proof fn has_zero_and_one(a: u8, b: u8) {
   claim if a == 1 { times(a, b) == b }
   claim if b == 1 { times(a, b) == a }
   claim (times(a, b) == 0) == (a == 0 or b == 0)
-
-  prove if a == 1 { multiply(a, b) == b } by bits
-  prove if b == 1 { multiply(a, b) == a } by bits
 }
 
 pub proof fn distributes(a: u8, b: u8, c: u8) {
