@@ -1,10 +1,30 @@
 // Shares that are whole, but belong to another library or to an older edition of the collection.
 import crc
+import random
 import regenerating { Code, Problem }
-import ./memory { Consortium, noise }
+import xxh
+import ./memory { Consortium, noise, rebuild, shuffled }
 
-// Many formats end each page or record with its CRC-32C, as this does.
-fn page(contents: [u8]) -> List<u8> { concat([contents, crc.crc32c(0, contents).le_bytes()]) }
+// Many formats end each page or record with a checksum of it.
+type Seal = unsealed | parity | crc32 | crc32c | crc64 | xxh64
+
+fn page(contents: [u8], seal: Seal = :crc32c) -> List<u8> {
+  var bytes = copy contents
+  match seal {
+    :unsealed => {}
+    :parity => {
+      var parity: u8 = 0
+      for byte in contents { parity ^= byte }
+      bytes.push(parity)
+    }
+    :crc32 => bytes.put_le32(crc.crc32(0, contents))
+    :crc32c => bytes.put_le32(crc.crc32c(0, contents))
+    :crc64 => bytes.put_le64(crc.crc64(0, contents))
+    :xxh64 => bytes.put_le64(xxh.xxh64(contents))
+  }
+
+  bytes
+}
 
 test "an older edition's share is refused, though its pages end with their own checksums" {
   code = Code.new(6, 3, 4)
@@ -18,4 +38,88 @@ test "swapped shares are refused, though their pages end with their own checksum
   var consortium = Consortium.new(Code.new(4, 2, 2), page("one") + page("two") + page("six"))
   consortium.shares.swap(0, 1)
   expect consortium.restore([0, 1]) fails Problem.damaged_share(0)
+}
+
+// An older and a current edition of a collection, in which some pages have been rewritten. Each
+// block holds whole pages, so the first libraries' shares do too.
+fn any_editions(edit rng: random.Rng, seal: Seal) -> (Consortium, Consortium) {
+  libraries = rng.between(2, 6)
+  helpers = rng.between(1, libraries - 1)
+  (contents_size, per_block) = (rng.between(1, 40), rng.between(1, 2))
+  block_size = per_block * page(noise(contents_size), seal).size
+  code = Code.new(libraries, rng.between(1, helpers), helpers, block_size)
+  var older = List<u8>(), current = List<u8>()
+  for _ in 0..rng.between(1, 2) * code.data_blocks() * per_block {
+    contents = rng.bytes(contents_size)
+    older.extend(page(contents, seal))
+    current.extend(page(if rng.chance(0.3) { rng.bytes(contents_size) } else { contents }, seal))
+  }
+
+  (Consortium.new(code, older), Consortium.new(code, current))
+}
+
+// The current edition, except that some libraries hold an older share, or another library's.
+fn mixed_up(edit rng: random.Rng, older: Consortium, current: Consortium) -> Consortium {
+  var mixed = copy current
+  for library, edit share in mixed.shares {
+    match rng.below(4) {
+      0 => share = older.shares[library]
+      1 => share = current.shares[rng.below(current.shares.size)]
+      else => {}
+    }
+  }
+
+  mixed
+}
+
+test "a restore is exact, or names the first wrong share, whatever the pages hold" (seed: u32) {
+  var rng = random.new(seed)
+  for seal in Seal.all {
+    (older, current) = any_editions(edit rng, seal)
+    mixed = mixed_up(edit rng, older, current)
+    chosen = shuffled(edit rng, current.shares.size).first_items(current.manifest.code.needed)
+    if chosen.first_where(library => mixed.shares[library] != current.shares[library])
+        is some(wrong) {
+      expect mixed.restore(chosen) fails Problem.damaged_share(wrong)
+    } else {
+      expect mixed.restore(chosen) == current.collection
+    }
+  }
+}
+
+test "a helper only vouches for its own current share, whatever the pages hold" (seed: u32) {
+  var rng = random.new(seed)
+  for seal in Seal.all {
+    (older, current) = any_editions(edit rng, seal)
+    mixed = mixed_up(edit rng, older, current)
+    for helper, share in mixed.shares {
+      lost = (helper + 1) % mixed.shares.size
+      if share == current.shares[helper] {
+        expect mixed.sliver(helper, lost) == current.sliver(helper, lost)
+      } else {
+        expect mixed.sliver(helper, lost) fails Problem.damaged_share(helper)
+      }
+    }
+  }
+}
+
+test "a share is only rebuilt from its own current slivers, whatever the pages hold" (seed: u32) {
+  var rng = random.new(seed)
+  for seal in Seal.all {
+    (older, current) = any_editions(edit rng, seal)
+    libraries = shuffled(edit rng, current.shares.size)
+    repair = current.plan(libraries[0], libraries[1..])
+
+    // A helper that missed the new edition has the older manifest too, so it sees nothing wrong.
+    var slivers = current.slivers(repair)
+    for helper in repair.helpers {
+      if rng.chance(0.5) { slivers[helper] = older.sliver(helper, repair.lost) }
+    }
+
+    if slivers == current.slivers(repair) {
+      expect rebuild(repair, slivers) == current.shares[repair.lost]
+    } else {
+      expect rebuild(repair, slivers) fails Problem.damaged_sliver
+    }
+  }
 }
