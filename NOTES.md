@@ -2,6 +2,7 @@
 
 ## Open questions
 - SPEC.md doesn't say what happens when a share has rotted or is mislabeled. Here a manifest keeps checksums beside the shares, so that the call fails. They catch accidents and not forgery. Does the consortium need to guard against a dishonest member?
+- A manifest from an earlier version has no `hashes`. It's accepted, so that stored collections stay readable, but its CRCs can't tell apart pages that end with their own CRC-32C, so a stale or swapped share can pass. Are any in use? If not, `hashes` should be required.
 - SPEC.md doesn't say what makes a helper dear. Here the caller gives each available library one whole number, since every helper sends the same number of bytes.
 
 ## Rules that must always hold
@@ -10,7 +11,7 @@
 3. The helpers' combined payload is exactly the size of the lost share.
 4. A dearer helper is never chosen over an available cheaper one.
 5. Memory doesn't grow with the collection.
-6. A damaged, short or mislabeled share or sliver is never passed off as a good result.
+6. A damaged, short, stale or mislabeled share or sliver is never passed off as a good result, whatever the collection holds. Forgery and manifests without `hashes` are the exceptions above.
 
 ## Other rules
 - Helpers that cost the same are chosen by lower library number. A cost may be zero or negative, and the lost library's cost is ignored.

@@ -64,6 +64,7 @@ fn main() {
 
 - **You do the reading and writing.** A source puts some of a stream's next bytes in `into` and returns how many, or 0 at the end. A sink appends. Each stream is read once and in order, so files, pipes and sockets all work.
 - **Keep the manifest with every share.** It has the code, the collection's size and the checksums, and `json.encode` saves it. It's trusted, and its numbers decide how large a buffer is.
+- **Replace a manifest that has no `hashes`.** One from an earlier version still works, but has only CRCs, which can miss a stale or swapped share. Encode a good copy of the collection again with the manifest's code, and keep the new manifest. The shares stay the same.
 - **If a call fails, throw away what it wrote.** Damage is found by checksum, after the last byte. A failure is your source's or sink's own, or a `Problem`, which names a damaged share's library.
 - **If a helper drops out,** plan again with `none` as its cost. The other slivers are still good. If too few helpers are left, but `needed` shares are, restore the collection and encode it again with the manifest's code.
 
@@ -78,14 +79,16 @@ These are GB/s on one core of a Xeon with AVX-512, from bench/main.stet on 1 GiB
 
 | libraries, needed, helpers | Encode | Restore, from the last shares | Make a sliver | Rebuild |
 |-|-|-|-|-|
-| 6, 3, 4 | 3.0 | 3.4 | 5.6 | 5.6 |
-| 10, 6, 8 | 2.8 | 3.3 | 5.7 | 3.8 |
-| 20, 10, 15 | 1.6 | 2.0 | 6.2 | 2.5 |
+| 6, 3, 4 | 2.3 | 3.0 | 5.5 | 3.8 |
+| 10, 6, 8 | 2.2 | 2.4 | 5.4 | 3.0 |
+| 20, 10, 15 | 1.2 | 1.5 | 5.0 | 2.0 |
 
 ## The format
 With k for `needed` and d for `helpers`, the collection is cut into stripes of B = k(k + 1)/2 + k(d − k) blocks. The last stripe has the narrowest blocks that hold what's left, and is padded with zeros. A stripe's blocks fill the first k rows of a symmetric d × d matrix M, each from its diagonal on, and the remaining corner is zero.
 
 Library i, counting from 0, stores the d blocks of w(i)·M for each stripe, with no header. Its sliver for library f has the one block w(i)·M·w(f) for each. Arithmetic is on bytes, in GF(2⁸) modulo 0x11d. Entry j of w(i) is the value at i of the lowest polynomial that's 1 at j and 0 at the other points below k, or below d if j ≥ k. So the first k shares hold the data as it is.
+
+The manifest has two checksums of the collection and of each share: a CRC-32C, and under `hashes` an XXH64 with seed 0, whose bytes are saved high first, in base64.
 
 ## What's proved, and what's tested
 Proved, for every code and every size of collection:
@@ -94,7 +97,7 @@ Proved, for every code and every size of collection:
 - **Identical rebuild.** If `make_sliver` reads a helper's share to its end, it has written the format's sliver. If `rebuild` reads its helpers' slivers to their ends, it has written the lost share. Neither this nor exact restore relies on a checksum.
 - **Exact payload.** Each sliver has the manifest's `sliver_size()` bytes, and the ones that `rebuild` reads add up to the size of the lost share. That size leaves room for the whole collection, with less than one matrix of padding.
 - **Helpers.** `plan_repair` never chooses a dearer helper over an available cheaper one. It lists them cheapest first, and a tie goes to the lower number. It chooses the right number of different, available libraries, and never the lost one. It refuses only a bad library number, a list of costs of the wrong length, or too few available helpers.
-- **Damage.** No call succeeds on a short share or sliver, or unless each share that it read or rebuilt, and the collection that it restored, matches the manifest's CRC-32C.
+- **Damage.** No call succeeds on a short share or sliver, or unless each share that it read or rebuilt, and the collection that it restored, matches the manifest's checksums.
 - **The arithmetic.** Bytes follow the laws of a field, the vector loop computes the weighted sum, and the equations for a restore or a repair can always be solved. Solving them never panics, and the arithmetic on a stripe never panics or allocates.
 
 The claims are at the top of each call, and src/format.stet defines a share and a sliver for them. The lemmas are in proofs/ and src/. Your own project's first `stet prove` goes over many of them again, which takes about 20 seconds.
@@ -107,6 +110,6 @@ Where the proofs stop:
 Also only tested:
 - Shares and slivers match a slow version that has no code in common with the package, for each of 256 libraries. The shares of five large codes match fingerprints from a separate program.
 - Memory doesn't grow with the collection. Each call holds one stripe at a time, allocates as much for 500 stripes as for 2, and stays under 32 MiB on a collection of 4.4 GB.
-- A damaged or mislabeled share or sliver is noticed, and the right `Problem` is reported.
+- A damaged, stale or mislabeled share or sliver is noticed, and the right `Problem` is reported, even if the collection's pages end with checksums of their own.
 
-Checked on every call: the checksums, which miss about one accident in four billion and don't stop a forger, and the count that a source returns. Some indexes and sums keep their run-time guards.
+Checked on every call: the checksums, which catch accidents but don't stop a forger, and the count that a source returns. Some indexes and sums keep their run-time guards.

@@ -112,15 +112,14 @@ fn encode_stripe(edit blocks: Blocks, code: Code, weights: Row, columns: [List<u
 
 fn manifest_of(code: Code, collection: Stream, shares: [Stream]) -> Manifest {
   claim result.code == code and result.size == collection.bytes.size
-  claim result.checksum == checksum_of(collection.bytes)
-  claim every library, share in shares {
-    result.share_checksums[library] == checksum_of(share.bytes)
-  }
+  claim result.hashes is not none and lists_collection(result, collection.bytes)
+  claim every library, share in shares { lists_share(result, library, share.bytes) }
 
   Manifest {
     code,
     size: collection.size,
     checksum: collection.checksum,
     share_checksums: shares.map(share => share.checksum),
+    hashes: Hashes { collection: collection.hash(), shares: shares.map(share => share.hash()) },
   }
 }

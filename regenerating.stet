@@ -18,7 +18,7 @@ import ./src/format { column_of, is_share, is_sliver, matrices_in, row_of, rows_
 import ./src/manifest as manifests
 import ./src/matrix { Row, applied }
 import ./src/problem
-import ./src/stream { PlainStream, Stream, checksum_of }
+import ./src/stream { PlainStream, Stream, checksum_of, hash_of }
 import ./src/stripes
 import ./src/vectors { dot, entry, picked }
 
@@ -26,6 +26,7 @@ pub type Code = codes.Code
 pub type Count = codes.Count
 pub type BlockSize = codes.BlockSize
 pub type Manifest = manifests.Manifest
+pub type Hashes = manifests.Hashes
 pub type Problem = problem.Problem
 
 // How wide the blocks are in the stripe that comes after `done` matrices.
@@ -104,5 +105,31 @@ fn check_library(code: Code, library: Int) fails Problem {
 }
 
 fn check_share(manifest: Manifest, library: Int, share: Stream) fails Problem {
-  if share.checksum != manifest.share_checksums[library] { fail :damaged_share(library) }
+  if not matches_share(manifest, library, share) { fail :damaged_share(library) }
+}
+
+fn matches_share(manifest: Manifest, library: Int, share: Stream) -> Bool {
+  require 0 <= library < manifest.code.libraries
+  claim result == lists_share(manifest, library, share.bytes)
+
+  if manifest.hashes is some(hashes) and share.hash() != hashes.shares[library] { return false }
+  share.checksum == manifest.share_checksums[library]
+}
+
+fn matches_collection(manifest: Manifest, collection: Stream) -> Bool {
+  claim result == lists_collection(manifest, collection.bytes)
+
+  if manifest.hashes is some(hashes) and collection.hash() != hashes.collection { return false }
+  collection.checksum == manifest.checksum
+}
+
+// The manifest has these bytes' checksum, and their hash if it has hashes.
+spec fn lists_share(manifest: Manifest, library: Int, share: [u8]) -> Bool {
+  manifest.share_checksums.get(library) == checksum_of(share)
+    and if manifest.hashes is some(hashes) { hashes.shares.get(library) == hash_of(share) }
+}
+
+spec fn lists_collection(manifest: Manifest, collection: [u8]) -> Bool {
+  manifest.checksum == checksum_of(collection)
+    and if manifest.hashes is some(hashes) { hashes.collection == hash_of(collection) }
 }

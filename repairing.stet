@@ -67,7 +67,7 @@ pub fn make_sliver<E>(
 fn check_helper(manifest: Manifest, helper: Int, share: Stream, _sliver: PlainStream)
     fails Problem {
   require 0 <= helper < manifest.code.libraries
-  claim succeeds == (checksum_of(share.bytes) == manifest.share_checksums[helper])
+  claim succeeds == lists_share(manifest, helper, share.bytes)
 
   check_share(manifest, helper, share)
 }
@@ -183,9 +183,9 @@ fn rebuild_stripe(edit blocks: Blocks, weights: [Row], sources: [u32]) {
 
 // The slivers have no checksums, and are only passed for the caller's claims.
 fn check_rebuilt(repair: Repair, _slivers: [Stream], share: Stream) fails Problem {
-  claim succeeds == (checksum_of(share.bytes) == repair.manifest.share_checksums[repair.lost])
+  claim succeeds == lists_share(repair.manifest, repair.lost, share.bytes)
 
-  if share.checksum != repair.manifest.share_checksums[repair.lost] { fail :damaged_sliver }
+  if not matches_share(repair.manifest, repair.lost, share) { fail :damaged_sliver }
 }
 
 fn first_blocks(count: Size) -> List<u32> {

@@ -92,12 +92,11 @@ fn check_restored(manifest: Manifest, chosen: [Int], shares: [Stream], collectio
     fails Problem {
   proved require manifest.code.are_libraries(chosen) and shares.size == chosen.size
   claim succeeds
-    == (checksum_of(collection.bytes) == manifest.checksum and every slot, library in chosen {
-      checksum_of(shares[slot].bytes) == manifest.share_checksums[library]
-    })
+    == (lists_collection(manifest, collection.bytes)
+      and every slot, library in chosen { lists_share(manifest, library, shares[slot].bytes) })
 
   for slot, library in chosen { check_share(manifest, library, shares[slot]) }
-  if collection.checksum != manifest.checksum { fail :wrong_manifest }
+  if not matches_collection(manifest, collection) { fail :wrong_manifest }
 }
 
 // Recovers a stripe's data, in a buffer that has room for it and then holds the chosen shares.

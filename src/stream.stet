@@ -1,6 +1,7 @@
 // A source is only called by `Stream.fill`, and a sink only by the two `write`s. They note the
 // bytes in a `History`, which is what claims mean by the bytes that a call has read or written.
 import crc
+import xxh { Xxh64 }
 
 // This is only for claims, and takes no memory.
 pub type History = ProofOnly<List<u8>>
@@ -21,23 +22,49 @@ pub fn PlainStream.write<E>(edit self, bytes: [u8], sink: fn([u8]) fails E) fail
   sink(bytes)
 }
 
-// How far a stream has got, and the checksum of the bytes that have passed.
+// An XXH64, high byte first. It isn't a u64, since many JSON readers would round that.
+pub type Hash = [u8; 8]
+
+// How far a stream has got, and the checksum and hash of the bytes that have passed.
 pub type Stream {
   pub readonly size: Size = 0,
   pub readonly checksum: u32 = 0,
+  hasher: Xxh64,
+  first_hasher: ProofOnly<Xxh64>,
   pub readonly bytes: History = proof_only([]),
 }
   claim @size == @bytes.size and @checksum == checksum_of(@bytes)
+  claim has_hashed(@first_hasher, @hasher, @bytes)
 
 pub spec fn checksum_of(bytes: [u8]) -> u32 {
   opaque
   crc.crc32c_of(0, bytes)
 }
 
+pub spec fn hash_of(bytes: [u8]) -> Hash {
+  opaque
+  xxh.xxh64_spec(bytes, 0).be_bytes()
+}
+
+// The hasher began as `first`, and has been given just these bytes.
+spec fn has_hashed(first: Xxh64, hasher: Xxh64, bytes: [u8]) -> Bool {
+  opaque
+  first.is_new(0) and hasher.is_after_add(first, bytes)
+}
+
 pub fn Stream.new() -> Stream {
   claim result.bytes == []
 
-  Stream {}
+  hasher = Xxh64.new()
+  Stream { hasher, first_hasher: proof_only(hasher) }
+}
+
+pub fn Stream.hash(self) -> Hash {
+  claim result == hash_of(@bytes)
+
+  proof xxh.adds_concatenate64(@first_hasher, @hasher, @bytes, [])
+  proof xxh.new_matches_spec64(@first_hasher, 0, @bytes)
+  @hasher.digest().be_bytes()
 }
 
 pub fn Stream.write<E>(edit self, bytes: [u8], sink: fn([u8]) fails E) fails E {
@@ -74,5 +101,7 @@ fn Stream.record(edit self, bytes: [u8]) {
 
   @size += bytes.size
   @checksum = crc.crc32c(@checksum, bytes)
+  @hasher.add(bytes)
+  proof xxh.adds_join64(@first_hasher, old @hasher, @hasher, @bytes, bytes)
   @bytes = proof_only(@bytes + bytes)
 }

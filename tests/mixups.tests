@@ -40,6 +40,13 @@ test "swapped shares are refused, though their pages end with their own checksum
   expect consortium.restore([0, 1]) fails Problem.damaged_share(0)
 }
 
+test "a manifest with the wrong block size is noticed, though it only moves whole pages" {
+  pages = List.filled_by(6, number => page("page {number}")).flat_map(bytes => bytes)
+  var consortium = Consortium.new(Code.new(3, 2, 2, block_size: 10), pages)
+  consortium.manifest.code = Code.new(3, 2, 2, block_size: 20)
+  expect consortium.restore([0, 1]) fails Problem.wrong_manifest
+}
+
 // An older and a current edition of a collection, in which some pages have been rewritten. Each
 // block holds whole pages, so the first libraries' shares do too.
 fn any_editions(edit rng: random.Rng, seal: Seal) -> (Consortium, Consortium) {
