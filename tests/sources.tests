@@ -1,4 +1,5 @@
-// Sources that keep to their contract in awkward ways, and sources that break it.
+// Sources that keep to their contract in awkward ways, sources that break it, and
+// sources and sinks that fail.
 import regenerating { Code }
 import runtime
 import sim
@@ -13,6 +14,12 @@ type Quirk =
   | dirties_the_rest
   | reports(count: Int, from: Int)
   | reports_too_many(from: Int)
+  | breaks(from: Int)
+  | has_more_after
+
+data Unreadable {}
+data ReadTooFar {}
+data DiskFull {}
 
 fn read_oddly(quirk: Quirk, bytes: [u8], at: Int, edit into: [u8]) -> Int {
   match quirk {
@@ -23,12 +30,24 @@ fn read_oddly(quirk: Quirk, bytes: [u8], at: Int, edit into: [u8]) -> Int {
     }
     :reports(count, from) if at >= from => count
     :reports_too_many(from) if at >= from => into.size + 1
-    :ordinary | :reports(_, _) | :reports_too_many(_) => read_at(bytes, at, edit into)
+    :breaks(from) => if at < from {
+      read_at(bytes[..from], at, edit into)
+    } else {
+      fail Unreadable {}
+    }
+    :has_more_after if at + into.size > bytes.size => fail ReadTooFar {}
+    :ordinary | :reports(_, _) | :reports_too_many(_) | :has_more_after =>
+      read_at(bytes, at, edit into)
   }
 }
 
-// Returns all that the call writes.
-fn run(call: Call, quirk: Quirk) -> List<u8> {
+fn append(edit out: List<u8>, bytes: [u8], room: Int) {
+  if out.size + bytes.size > room { fail DiskFull {} }
+  out.extend(bytes)
+}
+
+// Returns all that the call writes, to a sink that has room for `room` bytes.
+fn run(call: Call, quirk: Quirk, room: Int = Int.max_value()) -> List<u8> {
   consortium = Consortium.new(Code.new(5, 2, 3, block_size: 3), noise(37))
   repair = consortium.plan(4, [1, 2, 3])
   slivers = consortium.slivers(repair)
@@ -37,25 +56,25 @@ fn run(call: Call, quirk: Quirk) -> List<u8> {
     :encode => _ = regenerating.encode(
       consortium.manifest.code,
       (at, edit into) => read_oddly(quirk, consortium.collection, at, edit into),
-      (_, bytes) => out.extend(bytes),
+      (_, bytes) => append(edit out, bytes, room),
     )
     :restore => regenerating.restore(
       consortium.manifest,
       [3, 4],
       (library, at, edit into) => read_oddly(quirk, consortium.shares[library], at, edit into),
-      bytes => out.extend(bytes),
+      bytes => append(edit out, bytes, room),
     )
     :make_sliver => regenerating.make_sliver(
       consortium.manifest,
       3,
       4,
       (at, edit into) => read_oddly(quirk, consortium.shares[3], at, edit into),
-      bytes => out.extend(bytes),
+      bytes => append(edit out, bytes, room),
     )
     :rebuild => regenerating.rebuild(
       repair,
       (helper, at, edit into) => read_oddly(quirk, slivers[helper], at, edit into),
-      bytes => out.extend(bytes),
+      bytes => append(edit out, bytes, room),
     )
   }
 
@@ -81,4 +100,23 @@ test "a count that's larger than the room isn't believed" {
 test "the output doesn't depend on how a source uses the buffer" {
   call = each(Call.all)
   expect run(call, each(:one_byte_at_a_time, :dirties_the_rest)) == run(call, :ordinary)
+}
+
+// If `encode` took a failure for the end, a collection that was cut short would get a good
+// manifest.
+test "a source's failure at any byte stops every call" {
+  (call, size) =
+    each((Call.encode, 37), (Call.restore, 24), (Call.make_sliver, 24), (Call.rebuild, 8))
+  for from in 0..size { expect run(call, :breaks(from)) fails Unreadable {} }
+}
+
+test "a sink's failure at any byte stops every call" {
+  call = each(Call.all)
+  for room in 0..run(call, :ordinary).size { expect run(call, :ordinary, room) fails DiskFull {} }
+}
+
+// On a socket that stays open, such a read would hang, or take the next message's bytes.
+test "nothing is asked for past the end of a share or a sliver" {
+  call = each(Call.restore, Call.make_sliver, Call.rebuild)
+  expect run(call, :has_more_after) == run(call, :ordinary)
 }
