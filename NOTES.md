@@ -1,8 +1,9 @@
 # Notes
 
 ## Open questions
-- SPEC.md doesn't say what happens when a share has rotted or is mislabeled. Here a manifest keeps checksums beside the shares, so that the call fails. They catch accidents and not forgery. Does the consortium need to guard against a dishonest member?
+- SPEC.md doesn't say what happens when a share has rotted or is mislabeled. Here a manifest keeps checksums beside the shares, so that the call fails. They catch accidents and not forgery: one member can alter its share so that `restore` succeeds with wrong bytes. SHA-256 would stop that, but hashes at a tenth of the speed. Does the consortium need to guard against a dishonest member?
 - A manifest from an earlier version has no `hashes`. It's accepted, so that stored collections stay readable, but its CRCs can't tell apart pages that end with their own CRC-32C, so a stale or swapped share can pass. Are any in use? If not, `hashes` should be required.
+- A manifest has no check of its own, so if one rots, a call fails and may blame a good share. Should a saved manifest carry a checksum?
 - SPEC.md doesn't say what makes a helper dear. Here the caller gives each available library one whole number, since every helper sends the same number of bytes.
 
 ## Rules that must always hold
@@ -19,5 +20,5 @@
 - An empty collection has empty shares and slivers.
 - Nothing is read past a share's or a sliver's expected size, so extra bytes after it are ignored.
 - A bad sliver fails the rebuild, but the newcomer can't tell whose it was. A helper whose own share is damaged finds that out itself.
-- A block is from 1 byte to 16 MiB. Its size is part of the format, and is kept in the manifest.
+- A block is from 1 byte to 16 MiB. Its size is part of the format, and is kept in the manifest. `Code.new` doesn't limit the buffer that follows from it, so the largest blocks with a large code can run out of memory.
 - A source that reports a negative count, or more bytes than it had room for, causes a panic.

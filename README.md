@@ -63,7 +63,7 @@ fn main() {
 ```
 
 - **You do the reading and writing.** A source puts some of a stream's next bytes in `into` and returns how many, or 0 at the end. A sink appends. Each stream is read once and in order, so files, pipes and sockets all work.
-- **Keep the manifest with every share.** It has the code, the collection's size and the checksums, and `json.encode` saves it. It's trusted, and its numbers decide how large a buffer is.
+- **Keep the manifest with every share.** It has the code, the collection's size and the checksums, and `json.encode` saves it. It's trusted: its numbers decide how large a buffer is, and a damaged manifest makes good shares look short or damaged. So compare it with another library's copy before you give up on a share.
 - **Replace a manifest that has no `hashes`.** One from an earlier version still works, but has only CRCs, which can miss a stale or swapped share. Encode a good copy of the collection again with the manifest's code, and keep the new manifest. The shares stay the same.
 - **If a call fails, throw away what it wrote.** Damage is found by checksum, after the last byte. A failure is your source's or sink's own, or a `Problem`, which names a damaged share's library.
 - **If a helper drops out,** plan again with `none` as its cost. The other slivers are still good. If too few helpers are left, but `needed` shares are, restore the collection and encode it again with the manifest's code.
@@ -73,7 +73,7 @@ demo/main.stet does all this with files:
     stet build demo/main.stet -o tmp/demo && tmp/demo SPEC.md
 
 ## Speed and memory
-Each call has one buffer, of at most `helpers * (2 * needed + 1)` blocks. By default that's about 1 MiB, and up to 25 MB for the largest codes. `Code.new` takes another `block_size`. The demo used under 15 MB on a file of 4.4 GB.
+Each call has one buffer, of at most `helpers * (2 * needed + 1)` blocks. By default that's about 1 MiB, and up to 25 MB for the largest codes. `Code.new` takes another `block_size`, and `encode` asks for its whole buffer even if the collection is tiny. The demo used under 15 MB on a file of 4.4 GB.
 
 These are GB/s on one core of a Xeon with AVX-512, from bench/main.stet on 1 GiB in memory, with checksums. The first two columns count the collection's bytes, and the others count a share's.
 
@@ -93,8 +93,8 @@ The manifest has two checksums of the collection and of each share: a CRC-32C, a
 ## What's proved, and what's tested
 Proved, for every code and every size of collection:
 - **Encoding.** If `encode` succeeds, it has written each library's share of the bytes that it read, in the format above. The manifest has their size and checksums.
-- **Exact restore.** If `restore` reads any `needed` shares of a collection to their ends, with a manifest of the same code and size, what it has written is that collection.
-- **Identical rebuild.** If `make_sliver` reads a helper's share to its end, it has written the format's sliver. If `rebuild` reads its helpers' slivers to their ends, it has written the lost share. Neither this nor exact restore relies on a checksum.
+- **Exact restore.** If `restore` succeeds on any `needed` shares of a collection, with a manifest of the same code and size, what it has written is that collection.
+- **Identical rebuild.** If `make_sliver` succeeds on a helper's share, it has written the format's sliver. If `rebuild` succeeds on its helpers' slivers, it has written the lost share. Neither this nor exact restore relies on a checksum.
 - **Exact payload.** Each sliver has the manifest's `sliver_size()` bytes, and the ones that `rebuild` reads add up to the size of the lost share. That size leaves room for the whole collection, with less than one matrix of padding.
 - **Helpers.** `plan_repair` never chooses a dearer helper over an available cheaper one. It lists them cheapest first, and a tie goes to the lower number. It chooses the right number of different, available libraries, and never the lost one. It refuses only a bad library number, a list of costs of the wrong length, or too few available helpers.
 - **Damage.** No call succeeds on a short share or sliver, or unless each share that it read or rebuilt, and the collection that it restored, matches the manifest's checksums.
@@ -103,7 +103,7 @@ Proved, for every code and every size of collection:
 The claims are at the top of each call, and src/format.stet defines a share and a sliver for them. The lemmas are in proofs/ and src/. Your own project's first `stet prove` goes over many of them again, which takes about 20 seconds.
 
 Where the proofs stop:
-- "Read" and "written" mean the bytes that src/stream.stet notes as they pass. It's only tested that those are just the bytes that your source gave and your sink got, for the right library and offset, and that a stream ends only when its source returns 0.
+- "Read" and "written" mean the bytes that src/stream.stet notes as they pass. It's only tested that those are just the bytes that your source gave and your sink got, for the right library and offset, that a stream ends only when its source returns 0, and that a failure of your source or sink stops the call.
 - They don't say that a call gets to the end of good input without refusing it or panicking. That's only tested, on every set of libraries in every code of up to 7, random codes of up to 12, and each library of a code of 256.
 - The claims use the package's own multiplication. That its modulus is 0x11d is only tested.
 
