@@ -1,7 +1,8 @@
 // Shares that are whole, but belong to another library or to an older edition of the collection.
 import crc
+import json
 import random
-import regenerating { Code, Problem }
+import regenerating { Code, Manifest, Problem }
 import xxh
 import ./memory { Consortium, noise, rebuild, shuffled }
 
@@ -32,6 +33,18 @@ test "an older edition's share is refused, though its pages end with their own c
   var current = Consortium.new(code, page("The deed goes to Bob.") + page(noise(500)))
   current.shares[0] = older.shares[0]
   expect current.restore([0, 1, 2]) fails Problem.damaged_share(0)
+}
+
+test "a manifest that has lost its hashes can't vouch for an older edition's share" {
+  code = Code.new(3, 1, 1)
+  var current = Consortium.new(code, page("new text"))
+  current.shares[0] = Consortium.new(code, page("old text")).shares[0]
+  saved = json.encode(current.manifest)
+  expect json.decode<Manifest>(saved.replace("hashes", "iashes")) fails json.Error { .. }
+
+  current.manifest = json.decode<Manifest>(saved)
+  expect current.restore([0]) fails Problem.damaged_share(0)
+  expect current.restore([1]) == page("new text")
 }
 
 test "swapped shares are refused, though their pages end with their own checksums" {
