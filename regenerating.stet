@@ -123,13 +123,15 @@ fn matches_collection(manifest: Manifest, collection: Stream) -> Bool {
   collection.checksum == manifest.checksum
 }
 
-// The manifest has these bytes' checksum, and their hash if it has hashes.
+// The manifest has these bytes' checksum and their hash.
 spec fn lists_share(manifest: Manifest, library: Int, share: [u8]) -> Bool {
   manifest.share_checksums.get(library) == checksum_of(share)
-    and if manifest.hashes is some(hashes) { hashes.shares.get(library) == hash_of(share) }
+    and manifest.hashes is some(hashes)
+    and hashes.shares.get(library) == hash_of(share)
 }
 
 spec fn lists_collection(manifest: Manifest, collection: [u8]) -> Bool {
   manifest.checksum == checksum_of(collection)
-    and if manifest.hashes is some(hashes) { hashes.collection == hash_of(collection) }
+    and manifest.hashes is some(hashes)
+    and hashes.collection == hash_of(collection)
 }
