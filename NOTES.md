@@ -2,7 +2,6 @@
 
 ## Open questions
 - SPEC.md doesn't say what happens when a share has rotted or is mislabeled. Here a manifest keeps checksums beside the shares, so that the call fails. They catch accidents and not forgery: one member can alter its share so that `restore` succeeds with wrong bytes. SHA-256 would stop that, but hashes at a tenth of the speed. Does the consortium need to guard against a dishonest member?
-- A manifest from an earlier version has no `hashes`. It's accepted, so that stored collections stay readable, but its CRCs can't tell apart pages that end with their own CRC-32C, so a stale or swapped share can pass. Are any in use? If not, `hashes` should be required.
 - A manifest has no check of its own, so if one rots, a call fails and may blame a good share. Should a saved manifest carry a checksum?
 - SPEC.md doesn't say what makes a helper dear. Here the caller gives each available library one whole number, since every helper sends the same number of bytes.
 
@@ -12,7 +11,7 @@
 3. The helpers' combined payload is exactly the size of the lost share.
 4. A dearer helper is never chosen over an available cheaper one.
 5. Memory doesn't grow with the collection.
-6. A damaged, short, stale or mislabeled share or sliver is never passed off as a good result, whatever the collection holds. Forgery and manifests without `hashes` are the exceptions above.
+6. A damaged, short, stale or mislabeled share or sliver is never passed off as a good result, whatever the collection holds. Forgery is the exception above.
 
 ## Other rules
 - Helpers that cost the same are chosen by lower library number. A cost may be zero or negative, and the lost library's cost is ignored.

@@ -64,7 +64,6 @@ fn main() {
 
 - **You do the reading and writing.** A source puts some of a stream's next bytes in `into` and returns how many, or 0 at the end. A sink appends. Each stream is read once and in order, so files, pipes and sockets all work.
 - **Keep the manifest with every share.** It has the code, the collection's size and the checksums, and `json.encode` saves it. It's trusted: its numbers decide how large a buffer is, and a damaged manifest makes good shares look short or damaged. So compare it with another library's copy before you give up on a share.
-- **Replace a manifest that has no `hashes`.** One from an earlier version still works, but has only CRCs, which can miss a stale or swapped share. Encode a good copy of the collection again with the manifest's code, and keep the new manifest. The shares stay the same.
 - **If a call fails, throw away what it wrote.** Damage is found by checksum, after the last byte. A failure is your source's or sink's own, or a `Problem`, which names a damaged share's library.
 - **If a helper drops out,** plan again with `none` as its cost. The other slivers are still good. If too few helpers are left, but `needed` shares are, restore the collection and encode it again with the manifest's code.
 

@@ -112,7 +112,7 @@ fn encode_stripe(edit blocks: Blocks, code: Code, weights: Row, columns: [List<u
 
 fn manifest_of(code: Code, collection: Stream, shares: [Stream]) -> Manifest {
   claim result.code == code and result.size == collection.bytes.size
-  claim result.hashes is not none and lists_collection(result, collection.bytes)
+  claim lists_collection(result, collection.bytes)
   claim every library, share in shares { lists_share(result, library, share.bytes) }
 
   Manifest {

@@ -112,26 +112,22 @@ fn matches_share(manifest: Manifest, library: Int, share: Stream) -> Bool {
   require 0 <= library < manifest.code.libraries
   claim result == lists_share(manifest, library, share.bytes)
 
-  if manifest.hashes is some(hashes) and share.hash() != hashes.shares[library] { return false }
   share.checksum == manifest.share_checksums[library]
+    and share.hash() == manifest.hashes.shares[library]
 }
 
 fn matches_collection(manifest: Manifest, collection: Stream) -> Bool {
   claim result == lists_collection(manifest, collection.bytes)
 
-  if manifest.hashes is some(hashes) and collection.hash() != hashes.collection { return false }
-  collection.checksum == manifest.checksum
+  collection.checksum == manifest.checksum and collection.hash() == manifest.hashes.collection
 }
 
 // The manifest has these bytes' checksum and their hash.
 spec fn lists_share(manifest: Manifest, library: Int, share: [u8]) -> Bool {
   manifest.share_checksums.get(library) == checksum_of(share)
-    and manifest.hashes is some(hashes)
-    and hashes.shares.get(library) == hash_of(share)
+    and manifest.hashes.shares.get(library) == hash_of(share)
 }
 
 spec fn lists_collection(manifest: Manifest, collection: [u8]) -> Bool {
-  manifest.checksum == checksum_of(collection)
-    and manifest.hashes is some(hashes)
-    and hashes.collection == hash_of(collection)
+  manifest.checksum == checksum_of(collection) and manifest.hashes.collection == hash_of(collection)
 }

@@ -11,13 +11,13 @@ fn expect_plain_shares(consortium: Consortium) {
   code = manifest.code
   expect manifest.size == consortium.collection.size
   expect manifest.checksum == crc.crc32c(0, consortium.collection)
-  expect manifest.hashes?.collection == xxh.xxh64(consortium.collection).be_bytes()
+  expect manifest.hashes.collection == xxh.xxh64(consortium.collection).be_bytes()
   for library, share in consortium.shares {
     expect share
       == plain.share(code.needed, code.helpers, code.block_size, library, consortium.collection)
     expect share.size == manifest.share_size()
     expect manifest.share_checksums[library] == crc.crc32c(0, share)
-    expect manifest.hashes?.shares[library] == xxh.xxh64(share).be_bytes()
+    expect manifest.hashes.shares[library] == xxh.xxh64(share).be_bytes()
   }
 }
 
@@ -87,20 +87,4 @@ test "a manifest is saved as JSON, and an impossible one isn't read" {
   expect json.try_decode<Manifest>(saved.replace(`"helpers":2`, `"helpers":3`)) is none
   expect json.try_decode<Manifest>(saved.replace("[0,0,0]", "[0,0]")) is none
   expect json.try_decode<Manifest>(saved.replace("[{hash},", "[")) is none
-}
-
-test "a manifest that was saved without hashes still restores, repairs and notices damage" {
-  var consortium = Consortium.new(Code.new(3, 1, 1, block_size: 4), "abc")
-  consortium.manifest = json.decode<Manifest>(
-    `{"code":{"libraries":3,"needed":1,"helpers":1,"block_size":4},"size":3,`
-      + `"checksum":910901175,"share_checksums":[910901175,910901175,910901175]}`
-  )
-  repair = consortium.plan(0, [2])
-  expect consortium.restore([2]) == consortium.collection
-  expect rebuild(repair, consortium.slivers(repair)) == consortium.shares[0]
-
-  consortium.shares[2][1] ^= 0x01
-  expect consortium.restore([2]) fails Problem.damaged_share(2)
-  expect consortium.sliver(2, 0) fails Problem.damaged_share(2)
-  expect rebuild(repair, Map.of_pairs([(2, consortium.shares[2])])) fails Problem.damaged_sliver
 }
