@@ -1,10 +1,32 @@
 // Saved manifests that have been damaged, or only written out differently.
 import json { Tree }
 import random
-import regenerating { Manifest }
-import ./memory { any_consortium }
+import regenerating { Code, Manifest }
+import ./memory { Consortium, any_consortium }
+
+fn sample() -> Consortium {
+  Consortium.new(Code.new(6, 3, 4, block_size: 256), List.filled_by(10_000, at => u8(at % 251)))
+}
 
 fn expect_refused(saved: [u8]) { expect json.decode<Manifest>(saved) fails json.Error { .. } }
+
+test "a manifest whose size or code has changed is refused" {
+  saved = json.encode(sample().manifest)
+  expect_refused(saved.replace(`"size":10000`, `"size":11000`))
+  expect_refused(saved.replace(`"size":10000`, `"size":10001`))
+  expect_refused(saved.replace(`"needed":3`, `"needed":2`))
+  expect_refused(saved.replace(`"block_size":256`, `"block_size":257`))
+}
+
+test "a manifest is refused for damage to values that a restore might not use" {
+  manifest = sample().manifest
+  saved = json.encode(manifest)
+  checksum = manifest.share_checksums[5]
+  expect_refused(saved.replace("{checksum}", "{checksum ^ 1}"))
+
+  hashes = manifest.hashes.shares.map(hash => json.encode(hash))
+  expect_refused(saved.replace("{hashes[4]},{hashes[5]}", "{hashes[5]},{hashes[4]}"))
+}
 
 // The path to each field and item, at any depth, so that one that's added later is tried too.
 fn paths_in(tree: Tree) -> List<List<Text>> {
