@@ -59,3 +59,27 @@ test "a manifest is refused if any part of it is missing or null" (seed: u32) {
     expect_refused(damaged.json())
   }
 }
+
+test "a manifest with any one bit flipped is refused, or reads back the same" {
+  manifest = sample().manifest
+  saved = json.encode(manifest)
+  for bit in 0..8 * saved.size {
+    var damaged = copy saved.bytes
+    damaged[bit / 8] ^= u8(1 << (bit % 8))
+    found = json.decode<Manifest>(damaged) catch _ { continue }
+    expect found == manifest
+  }
+}
+
+test "a manifest is refused if any part of it comes from another" (seed: u32) {
+  var rng = random.new(seed)
+  saved = json.parse(json.encode(any_consortium(edit rng).manifest)).tree()
+  var other = json.parse(json.encode(any_consortium(edit rng).manifest)).tree()
+  for path in paths_in(saved) {
+    steps = path.map(step => step[..])
+    value = other.edit_at(steps, found => copy found) else continue
+    var damaged = copy saved
+    expect damaged.put_at(steps, value)
+    if damaged != saved { expect_refused(damaged.json()) }
+  }
+}
