@@ -2,7 +2,6 @@
 
 ## Open questions
 - SPEC.md doesn't say what happens when a share has rotted or is mislabeled. Here a manifest keeps checksums beside the shares, so that the call fails. They catch accidents and not forgery: one member can alter its share so that `restore` succeeds with wrong bytes. SHA-256 would stop that, but hashes at a tenth of the speed. Does the consortium need to guard against a dishonest member?
-- A manifest has no check of its own, so if one rots, a call fails and may blame a good share. Should a saved manifest carry a checksum?
 - SPEC.md doesn't say what makes a helper dear. Here the caller gives each available library one whole number, since every helper sends the same number of bytes.
 
 ## Rules that must always hold
@@ -12,6 +11,8 @@
 4. A dearer helper is never chosen over an available cheaper one.
 5. Memory doesn't grow with the collection.
 6. A damaged, short, stale or mislabeled share or sliver is never passed off as a good result, whatever the collection holds. Forgery is the exception above.
+7. Damage to a saved manifest is never blamed on a healthy share or sliver, and never lets a bad one through.
+8. A manifest that `encode` made, saved and read back unchanged, is always accepted.
 
 ## Other rules
 - Helpers that cost the same are chosen by lower library number. A cost may be zero or negative, and the lost library's cost is ignored.

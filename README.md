@@ -63,7 +63,7 @@ fn main() {
 ```
 
 - **You do the reading and writing.** A source puts some of a stream's next bytes in `into` and returns how many, or 0 at the end. A sink appends. Each stream is read once and in order, so files, pipes and sockets all work.
-- **Keep the manifest with every share.** It has the code, the collection's size and the checksums, and `json.encode` saves it. It's trusted: its numbers decide how large a buffer is, and a damaged manifest makes good shares look short or damaged. So compare it with another library's copy before you give up on a share.
+- **Keep the manifest with every share.** It has the code, the collection's size and the checksums. `json.encode` saves it with a check of its own, and `json.decode<Manifest>` fails with a `json.Error` if a value has changed or gone missing. That says nothing about the shares, so use another library's copy. The calls trust a `Manifest` in memory, so one whose fields you store or set yourself isn't checked.
 - **If a call fails, throw away what it wrote.** Damage is found by checksum, after the last byte. A failure is your source's or sink's own, or a `Problem`, which names a damaged share's library.
 - **If a helper drops out,** plan again with `none` as its cost. The other slivers are still good. If too few helpers are left, but `needed` shares are, restore the collection and encode it again with the manifest's code.
 
@@ -88,6 +88,17 @@ With k for `needed` and d for `helpers`, the collection is cut into stripes of B
 Library i, counting from 0, stores the d blocks of w(i)·M for each stripe, with no header. Its sliver for library f has the one block w(i)·M·w(f) for each. Arithmetic is on bytes, in GF(2⁸) modulo 0x11d. Entry j of w(i) is the value at i of the lowest polynomial that's 1 at j and 0 at the other points below k, or below d if j ≥ k. So the first k shares hold the data as it is.
 
 The manifest has two checksums of the collection and of each share: a CRC-32C, and under `hashes` an XXH64 with seed 0, whose bytes are saved high first, in base64.
+
+A saved manifest's `check` is another XXH64 with seed 0, saved in the same way: standard base64, with padding. It's the hash of these values, 8 bytes each, with nothing between them:
+1. The numbers, each as an unsigned integer with its high byte first: the `code`'s `libraries`, `needed`, `helpers` and `block_size`, then `size`, `checksum`, and each of `share_checksums` in order.
+2. The `hashes`, decoded from base64: `collection`, and then each of `shares` in order.
+
+Every field is required, and each list has one item for each library. Spacing, the order of fields and unknown fields don't matter. This is the manifest of an empty collection:
+
+    {"code":{"libraries":3,"needed":1,"helpers":2,"block_size":4},
+     "size":0,"checksum":0,"share_checksums":[0,0,0],
+     "hashes":{"collection":"70bbN1HY6Zk=","shares":["70bbN1HY6Zk=","70bbN1HY6Zk=","70bbN1HY6Zk="]},
+     "check":"DjhAa8VXlhk="}
 
 ## What's proved, and what's tested
 Proved, for every code and every size of collection:

@@ -82,7 +82,7 @@ test "a manifest is saved as JSON, and an impossible one isn't read" {
       + hash
       + `,"shares":[`
       + [hash, hash, hash].join(",")
-      + "]}}"
+      + `]},"check":"DjhAa8VXlhk="}`
   expect json.decode<Manifest>(saved) == manifest
   expect json.try_decode<Manifest>(saved.replace(`"helpers":2`, `"helpers":3`)) is none
   expect json.try_decode<Manifest>(saved.replace("[0,0,0]", "[0,0]")) is none

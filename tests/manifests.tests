@@ -1,7 +1,9 @@
 // Saved manifests that have been damaged, or only written out differently.
+import codec
 import json { Tree }
 import random
-import regenerating { Code, Manifest }
+import regenerating { Code, Manifest, Problem }
+import xxh
 import ./memory { Consortium, any_consortium }
 
 fn sample() -> Consortium {
@@ -66,8 +68,8 @@ test "a manifest with any one bit flipped is refused, or reads back the same" {
   for bit in 0..8 * saved.size {
     var damaged = copy saved.bytes
     damaged[bit / 8] ^= u8(1 << (bit % 8))
-    found = json.decode<Manifest>(damaged) catch _ { continue }
-    expect found == manifest
+    is_harmless = (json.decode<Manifest>(damaged) == manifest) catch json.Error(_) { true }
+    expect is_harmless
   }
 }
 
@@ -82,4 +84,62 @@ test "a manifest is refused if any part of it comes from another" (seed: u32) {
     expect damaged.put_at(steps, value)
     if damaged != saved { expect_refused(damaged.json()) }
   }
+}
+
+test "a refusal says that the manifest is damaged" {
+  saved = json.encode(sample().manifest).replace(`"size":10000`, `"size":11000`)
+  message = json.encode(json.decode<Manifest>(saved)) catch e { "{e}" }
+  expect message.contains("the manifest is damaged")
+}
+
+data Holding is json.Json { title: Text, manifest: Manifest? }
+
+test "a manifest is checked inside a caller's own record too" {
+  holding = Holding { title: "Deeds", manifest: sample().manifest }
+  saved = json.encode(holding)
+  expect json.decode<Holding>(saved) == holding
+  expect json.decode<Holding>(saved.replace(`"size":10000`, `"size":11000`)) fails json.Error {
+    path: "manifest",
+    ..,
+  }
+}
+
+test "any manifest that's saved reads back the same" (seed: u32) {
+  var rng = random.new(seed)
+  manifest = any_consortium(edit rng).manifest
+  expect json.decode<Manifest>(json.encode(manifest)) == manifest
+}
+
+// Reverses the fields of every object, and adds an unknown one.
+fn rearranged(tree: Tree) -> Tree {
+  :object(fields) = tree else return tree
+  var object = json.from_members([("note", json.from_text("shelf 4"))])
+  for at, name in reverse fields.names { _ = object.put(name, rearranged(fields.values[at])) }
+  object
+}
+
+test "other spacing, another order of fields and an unknown field aren't damage" {
+  var consortium = sample()
+  saved = json.parse(json.encode(consortium.manifest)).tree()
+  consortium.manifest = json.decode<Manifest>(json.pretty(rearranged(saved).json()))
+  expect consortium.restore([3, 4, 5]) == consortium.collection
+
+  consortium.shares[4][1000] ^= 0x01
+  expect consortium.restore([3, 4, 5]) fails Problem.damaged_share(4)
+}
+
+// Manifests are kept for decades, so a change to this is a change of format.
+test "the check can be worked out from the JSON as README.md says" (seed: u32) {
+  var rng = random.new(seed)
+  saved = json.parse(json.encode(any_consortium(edit rng).manifest))
+  var numbers =
+    ["libraries", "needed", "helpers", "block_size"].map(name => saved.at("code").at(name).u64())
+  numbers.extend([saved.at("size").u64(), saved.at("checksum").u64()])
+  for checksum in saved.at("share_checksums").items() { numbers.push(checksum.u64()) }
+
+  var bytes = List<u8>()
+  for number in numbers { bytes.put_be64(number) }
+  bytes.extend(saved.at("hashes").at("collection").decode<List<u8>>())
+  for hash in saved.at("hashes").at("shares").items() { bytes.extend(hash.decode<List<u8>>()) }
+  expect saved.at("check").text() == codec.base64(xxh.xxh64(bytes).be_bytes())
 }
