@@ -36,6 +36,7 @@ data Saved {
 pub Saved is Json
 
 pub Manifest is StandIn {
+  is_lossless = true
   rejection = "the manifest is damaged, and doesn't match its own check"
 
   fn stand_in(self) -> Saved {
@@ -78,4 +79,9 @@ fn checked_bytes(manifest: Manifest) -> List<u8> {
   bytes.extend(manifest.hashes.collection)
   for hash in manifest.hashes.shares { bytes.extend(hash) }
   bytes
+}
+
+// A manifest that's saved and read back unchanged is always accepted.
+pub proof fn reads_back(manifest: Manifest) {
+  claim json.try_decode<Manifest>(json.encode(manifest)) == manifest
 }
