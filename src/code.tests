@@ -10,6 +10,10 @@ test "a code's numbers are checked" {
   expect Code.new(5, 3, 4, block_size: 16_777_217) fails :bad_block_size(16_777_217)
 }
 
+test "a block size is refused if the code's buffer could pass 1 GiB" {
+  expect Code.new(256, 255, 255, block_size: 16_777_216) fails _
+}
+
 test "a larger code gets smaller blocks" {
   expect Code.new(10, 6, 8).block_size == 12_800
   expect Code.new(256, 255, 255).block_size == 256
