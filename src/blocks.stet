@@ -23,6 +23,9 @@ pub type Blocks {
 pub spec fn Blocks.section(self, at: Int) -> [u8] { section(@bytes, @count, @width, at) }
 
 pub fn Blocks.new(count: Size, width: Width) -> Blocks {
+  // Running out of memory would stop the caller's whole program, so no buffer is over 1 GiB.
+  proved require count * width <= 1_073_741_824
+
   Blocks { bytes: List.filled(count * width, u8(0)), count, width }
 }
 
