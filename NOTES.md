@@ -13,6 +13,7 @@
 6. A damaged, short, stale or mislabeled share or sliver is never passed off as a good result, whatever the collection holds. Forgery is the exception above.
 7. Damage to a saved manifest is never blamed on a healthy share or sliver, and never lets a bad one through.
 8. A manifest that `encode` made, saved and read back unchanged, is always accepted.
+9. No code that's accepted makes a call ask for a buffer of more than 1 GiB.
 
 ## Other rules
 - Helpers that cost the same are chosen by lower library number. A cost may be zero or negative, and the lost library's cost is ignored.
@@ -20,5 +21,5 @@
 - An empty collection has empty shares and slivers.
 - Nothing is read past a share's or a sliver's expected size, so extra bytes after it are ignored.
 - A bad sliver fails the rebuild, but the newcomer can't tell whose it was. A helper whose own share is damaged finds that out itself.
-- A block is from 1 byte to 16 MiB. Its size is part of the format, and is kept in the manifest. `Code.new` doesn't limit the buffer that follows from it, so the largest blocks with a large code can run out of memory.
+- A block is from 1 byte to 16 MiB. Its size is part of the format, and is kept in the manifest.
 - A source that reports a negative count, or more bytes than it had room for, causes a panic.

@@ -72,7 +72,7 @@ demo/main.stet does all this with files:
     stet build demo/main.stet -o tmp/demo && tmp/demo SPEC.md
 
 ## Speed and memory
-Each call has one buffer, of at most `helpers * (2 * needed + 1)` blocks. By default that's about 1 MiB, and up to 25 MB for the largest codes. `Code.new` takes another `block_size`, and `encode` asks for its whole buffer even if the collection is tiny. The demo used under 15 MB on a file of 4.4 GB.
+Each call has one buffer, of at most `helpers * (2 * needed + 1)` blocks. By default that's about 1 MiB, and up to 25 MB for the largest codes. `Code.new` takes another `block_size`, of up to 16 MiB. It refuses one for which that many blocks are more than 1 GiB, and says the largest that the code allows. A saved code or manifest that's over the limit is refused too. `encode` asks for its whole buffer even if the collection is tiny. The demo used under 15 MB on a file of 4.4 GB.
 
 These are GB/s on one core of a Xeon with AVX-512, from bench/main.stet on 1 GiB in memory, with checksums. The first two columns count the collection's bytes, and the others count a share's.
 

@@ -27,6 +27,9 @@ const max_libraries = 256
 // By default, a stream's buffer is about this large, so that it stays in a core's cache.
 const buffer_goal = 1 << 20
 
+// No call's buffer is larger than this, whatever the block size.
+const max_buffer = 1 << 30
+
 pub type Count = Int where 1 <= it <= max_libraries
 pub type BlockSize = Int where 1 <= it <= max_width
 
@@ -35,7 +38,9 @@ pub type Code {
   pub readonly needed: Count,
   pub readonly helpers: Count,
   pub readonly block_size: BlockSize,
-} where needed <= helpers < libraries
+}
+  where needed <= helpers < libraries,
+    max_blocks(needed, helpers) * block_size <= max_buffer, "block_size is too large for this code"
 
 pub Code is Equal, Json
 
@@ -43,11 +48,23 @@ pub Code is Equal, Json
 // any `helpers` rebuild another. A block size is fastest if it's a multiple of 256.
 pub fn Code.new(libraries: Int, needed: Int, helpers: Int, block_size: Int? = none) -> Code
     fails Problem {
+  // A default block size is always allowed, and another is if it keeps the buffer within 1 GiB.
+  claim succeeds
+    == (1 <= needed <= helpers < libraries <= 256
+      and if block_size is some(given) {
+        1 <= given <= 1 << 24 and helpers * (2 * needed + 1) * given <= 1 << 30
+      })
+
   if not (1 <= needed <= helpers < libraries <= max_libraries) { fail :impossible_code }
   size = block_size else default_block_size(needed, helpers)
   if not (1 <= size <= max_width) { fail :bad_block_size(size) }
+  largest = max_buffer / max_blocks(needed, helpers)
+  if size > largest { fail :block_too_large(given: size, largest: largest) }
   Code { libraries, needed, helpers, block_size: size }
 }
+
+// No call's buffer has more blocks than this.
+fn max_blocks(needed: Count, helpers: Count) -> Int { helpers * (2 * needed + 1) }
 
 // Restoring has the largest buffer, which holds a stripe's data and `needed` shares of it.
 fn default_block_size(needed: Count, helpers: Count) -> Int {

@@ -11,7 +11,26 @@ test "a code's numbers are checked" {
 }
 
 test "a block size is refused if the code's buffer could pass 1 GiB" {
-  expect Code.new(256, 255, 255, block_size: 16_777_216) fails _
+  expect Code.new(256, 255, 255, block_size: 8240) succeeds
+  expect Code.new(256, 255, 255, block_size: 8241) fails :block_too_large(8241, 8240)
+  expect Code.new(256, 255, 255, block_size: 16_777_216) fails :block_too_large(16_777_216, 8240)
+  expect Code.new(20, 10, 15, block_size: 3_408_704) succeeds
+  expect Code.new(20, 10, 15, block_size: 3_408_705) fails :block_too_large(3_408_705, 3_408_704)
+  expect "{Problem.block_too_large(8241, 8240)}"
+    == "block_size is 8241, and this code allows at most 8240"
+}
+
+test "the other refusals come before that of a large buffer" {
+  expect Code.new(255, 255, 255, block_size: 8241) fails :impossible_code
+  expect Code.new(256, 255, 255, block_size: 16_777_217) fails :bad_block_size(16_777_217)
+  expect Code.new(6, 3, 4, block_size: 16_777_217) fails :bad_block_size(16_777_217)
+}
+
+test "a saved code is refused if its buffer could pass 1 GiB" {
+  code = Code.new(256, 255, 255, block_size: 8240)
+  saved = json.encode(code)
+  expect json.decode<Code>(saved) == code
+  expect json.decode<Code>(saved.replace("8240", "8241")) fails json.Error { .. }
 }
 
 test "a larger code gets smaller blocks" {

@@ -1,6 +1,7 @@
 pub type Problem =
   | impossible_code
   | bad_block_size(Int)
+  | block_too_large(given: Int, largest: Int)
   | no_such_library(Int)
   | repeated_library(Int)
   | too_few_shares(given: Int, needed: Int)
@@ -17,6 +18,8 @@ pub Problem is Shown {
     match self {
       :impossible_code => "a code needs 1 <= needed <= helpers < libraries <= 256"
       :bad_block_size(size) => "block_size is {size}, and must be from 1 byte to 16 MiB"
+      :block_too_large(given, largest) =>
+        "block_size is {given}, and this code allows at most {largest}"
       :no_such_library(library) => "there's no library {library}"
       :repeated_library(library) => "library {library} is given twice"
       :too_few_shares(given, needed) => "restoring needs {needed} shares, and was given {given}"

@@ -63,4 +63,8 @@ fn main() {
   round_trip(Code.new(256, 128, 255), 7_000_001)
   round_trip(Code.new(256, 1, 255), 100_001)
   round_trip(Code.new(3, 2, 2, block_size: 1 << 24), 60_000_001)
+
+  // These have the largest blocks that their codes allow.
+  round_trip(Code.new(6, 3, 4, block_size: 1 << 24), 4)
+  round_trip(Code.new(256, 255, 255, block_size: 8240), 4)
 }

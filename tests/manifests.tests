@@ -128,10 +128,9 @@ test "other spacing, another order of fields and an unknown field aren't damage"
   expect consortium.restore([3, 4, 5]) fails Problem.damaged_share(4)
 }
 
-// Manifests are kept for decades, so a change to this is a change of format.
-test "the check can be worked out from the JSON as README.md says" (seed: u32) {
-  var rng = random.new(seed)
-  saved = json.parse(json.encode(any_consortium(edit rng).manifest))
+// Works out a saved manifest's check from README.md's words.
+fn plain_check(text: Str) -> Text {
+  saved = json.parse(text)
   var numbers =
     ["libraries", "needed", "helpers", "block_size"].map(name => saved.at("code").at(name).u64())
   numbers.extend([saved.at("size").u64(), saved.at("checksum").u64()])
@@ -141,5 +140,20 @@ test "the check can be worked out from the JSON as README.md says" (seed: u32) {
   for number in numbers { bytes.put_be64(number) }
   bytes.extend(saved.at("hashes").at("collection").decode<List<u8>>())
   for hash in saved.at("hashes").at("shares").items() { bytes.extend(hash.decode<List<u8>>()) }
-  expect saved.at("check").text() == codec.base64(xxh.xxh64(bytes).be_bytes())
+  codec.base64(xxh.xxh64(bytes).be_bytes())
+}
+
+// Manifests are kept for decades, so a change to this is a change of format.
+test "a manifest's check is worked out as README.md says" (seed: u32) {
+  var rng = random.new(seed)
+  saved = json.encode(any_consortium(edit rng).manifest)
+  expect json.parse(saved).at("check").text() == plain_check(saved)
+}
+
+test "a manifest whose buffer could pass 1 GiB is refused, even if its check is right" {
+  saved = json.encode(Consortium.new(Code.new(20, 10, 15, block_size: 256), "abcd").manifest)
+  largest = saved.replace(`"block_size":256`, `"block_size":3408704`)
+  expect json.decode<Manifest>(largest.replace(plain_check(saved), plain_check(largest))) succeeds
+  too_large = saved.replace(`"block_size":256`, `"block_size":3408705`)
+  expect_refused(too_large.replace(plain_check(saved), plain_check(too_large)))
 }
