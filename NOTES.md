@@ -1,8 +1,7 @@
 # Notes
 
 ## Open questions
-- SPEC.md doesn't say what happens when a share has rotted or is mislabeled. Here a manifest keeps checksums beside the shares, so that the call fails. They catch accidents and not forgery: one member can alter its share so that `restore` succeeds with wrong bytes. SHA-256 would stop that, but hashes at a tenth of the speed. Does the consortium need to guard against a dishonest member?
-- SPEC.md doesn't say what makes a helper dear. Here the caller gives each available library one whole number, since every helper sends the same number of bytes.
+None.
 
 ## Rules that must always hold
 1. Any set of the required number of shares restores the collection exactly.
@@ -10,13 +9,13 @@
 3. The helpers' combined payload is exactly the size of the lost share.
 4. A dearer helper is never chosen over an available cheaper one.
 5. Memory doesn't grow with the collection.
-6. A damaged, short, stale or mislabeled share or sliver is never passed off as a good result, whatever the collection holds. Forgery is the exception above.
+6. A damaged, short, stale or mislabeled share or sliver is never passed off as a good result, whatever the collection holds. The checks, including the manifest's own, guard against accidents and not against a dishonest member.
 7. Damage to a saved manifest is never blamed on a healthy share or sliver, and never lets a bad one through.
 8. A manifest that `encode` made, saved and read back unchanged, is always accepted.
 9. No code that's accepted makes a call ask for a buffer of more than 1 GiB.
 
 ## Other rules
-- Helpers that cost the same are chosen by lower library number. A cost may be zero or negative, and the lost library's cost is ignored.
+- A helper's cost is one whole number, given by the caller. Helpers that cost the same are chosen by lower library number. A cost may be zero or negative, and the lost library's cost is ignored.
 - Given more libraries than it needs, `restore` reads only the first ones listed, and doesn't fall back on the others. A list with an unknown or repeated library is refused.
 - An empty collection has empty shares and slivers.
 - Nothing is read past a share's or a sliver's expected size, so extra bytes after it are ignored.

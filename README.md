@@ -74,6 +74,8 @@ demo/main.stet does all this with files:
 ## Speed and memory
 Each call has one buffer, of at most `helpers * (2 * needed + 1)` blocks. By default that's about 1 MiB, and up to 25 MB for the largest codes. `Code.new` takes another `block_size`, of up to 16 MiB. It refuses one for which that many blocks are more than 1 GiB, and says the largest that the code allows. A saved code or manifest that's over the limit is refused too. `encode` asks for its whole buffer even if the collection is tiny. The demo used under 15 MB on a file of 4.4 GB.
 
+**Choose a block size that's a multiple of 256,** as every default is. Any other can be many times slower: with (10, 6, 8), encoding ran at 0.55 GB/s with blocks of 1,000, and 3.2 with 1,024.
+
 These are GB/s on one core of a Xeon with AVX-512, from bench/main.stet on 1 GiB in memory, with checksums. The first two columns count the collection's bytes, and the others count a share's.
 
 | libraries, needed, helpers | Encode | Restore, from the last shares | Make a sliver | Rebuild |
@@ -108,6 +110,8 @@ Proved, for every code and every size of collection:
 - **Exact payload.** Each sliver has the manifest's `sliver_size()` bytes, and the ones that `rebuild` reads add up to the size of the lost share. That size leaves room for the whole collection, with less than one matrix of padding.
 - **Helpers.** `plan_repair` never chooses a dearer helper over an available cheaper one. It lists them cheapest first, and a tie goes to the lower number. It chooses the right number of different, available libraries, and never the lost one. It refuses only a bad library number, a list of costs of the wrong length, or too few available helpers.
 - **Damage.** No call succeeds on a short share or sliver, or unless each share that it read or rebuilt, and the collection that it restored, matches the manifest's checksums.
+- **Saved manifests.** A manifest that's saved as JSON reads back as it was. One is only read if its check is the one that its values would be saved with.
+- **Buffers.** No call's buffer of blocks is larger than 1 GiB. `Code.new` accepts exactly the numbers and block sizes that are within the limits above, and every default block size.
 - **The arithmetic.** Bytes follow the laws of a field, the vector loop computes the weighted sum, and the equations for a restore or a repair can always be solved. Solving them never panics, and the arithmetic on a stripe never panics or allocates.
 
 The claims are at the top of each call, and src/format.stet defines a share and a sliver for them. The lemmas are in proofs/ and src/. Your own project's first `stet prove` goes over many of them again, which takes about 20 seconds.
@@ -121,5 +125,6 @@ Also only tested:
 - Shares and slivers match a slow version that has no code in common with the package, for each of 256 libraries. The shares of five large codes match fingerprints from a separate program.
 - Memory doesn't grow with the collection. Each call holds one stripe at a time, allocates as much for 500 stripes as for 2, and stays under 32 MiB on a collection of 4.4 GB.
 - A damaged, stale or mislabeled share or sliver is noticed, and the right `Problem` is reported, even if the collection's pages end with checksums of their own.
+- A saved manifest's check is worked out as the format says, and covers every value. A manifest with a part that's missing or changed is refused, and one with any bit flipped is refused or reads back the same.
 
-Checked on every call: the checksums, which catch accidents but don't stop a forger, and the count that a source returns. Some indexes and sums keep their run-time guards.
+Checked on every call: the checksums, which catch accidents but don't stop a forger, and the count that a source returns. A saved manifest's own check is compared whenever it's read, and doesn't stop a forger either. Some indexes and sums keep their run-time guards.
