@@ -68,8 +68,17 @@ fn max_blocks(needed: Count, helpers: Count) -> Int { helpers * (2 * needed + 1)
 
 // Restoring has the largest buffer, which holds a stripe's data and `needed` shares of it.
 fn default_block_size(needed: Count, helpers: Count) -> Int {
+  require needed <= helpers
+  claim 1 <= result <= max_width and max_blocks(needed, helpers) * result <= max_buffer
+
   blocks = entries_in_rows(needed, helpers) + needed * helpers
-  max(buffer_goal / blocks / lanes, 1) * lanes
+  size = max(buffer_goal / blocks / lanes, 1) * lanes
+
+  // Either the blocks are as narrow as they get, or the buffer meets its goal.
+  prove size == lanes or blocks * size <= buffer_goal
+  prove max_blocks(needed, helpers) <= 3 * blocks
+  prove max_blocks(needed, helpers) * size <= 3 * (blocks * size)
+  size
 }
 
 // How many entries the first rows of a matrix have on or above its diagonal.
