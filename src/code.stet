@@ -76,8 +76,9 @@ fn default_block_size(needed: Count, helpers: Count) -> Int {
 
   // Either the blocks are as narrow as they get, or the buffer meets its goal.
   prove size == lanes or blocks * size <= buffer_goal
+
+  // The limit counts at most three times as many blocks as this does.
   prove max_blocks(needed, helpers) <= 3 * blocks
-  prove max_blocks(needed, helpers) * size <= 3 * (blocks * size)
   size
 }
 
