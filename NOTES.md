@@ -1,7 +1,7 @@
 # Notes
 
 ## Open questions
-None.
+- What if a caller keeps a ledger whose making failed? A share is read once, so its damage only shows at the end, after parts that vouch for the damaged stripes have been written. Rule 11 can't hold for such a ledger, so it has to be thrown away, like the output of a failed `rebuild`. To make one easy to spot, its last part is never written. Ruling it out would take a second pass over the share, which a pipe can't give.
 
 ## Rules that must always hold
 1. Any set of the required number of shares restores the collection exactly.
@@ -13,12 +13,20 @@ None.
 7. Damage to a saved manifest is never blamed on a healthy share or sliver, and never lets a bad one through.
 8. A manifest that `encode` made, saved and read back unchanged, is always accepted.
 9. No code that's accepted makes a call ask for a buffer of more than 1 GiB.
+10. Salvage restores the collection exactly whenever each stripe is good at `needed` of the listed libraries.
+11. Salvage and patch never write a wrong byte to the collection or share, even when they go on to fail, and a healthy stripe is never called damaged.
+12. A patch's slivers add up to exactly the size of the stripes that it mends.
 
 ## Other rules
 - A helper's cost is one whole number, given by the caller. Helpers that cost the same are chosen by lower library number. A cost may be zero or negative, and the lost library's cost is ignored.
 - Given more libraries than it needs, `restore` reads only the first ones listed, and doesn't fall back on the others. A list with an unknown or repeated library is refused.
 - An empty collection has empty shares and slivers.
-- Nothing is read past a share's or a sliver's expected size, so extra bytes after it are ignored.
+- Nothing is read past a share's, a sliver's or a ledger's expected size, so extra bytes after it are ignored.
 - A bad sliver fails the rebuild, but the newcomer can't tell whose it was. A helper whose own share is damaged finds that out itself.
+- A library's stripe is *damaged* if some of its bytes are missing, or its part of the ledger is sound and shows a change. Otherwise it's *unchecked* if that part is damaged, missing, or was made for another library, stripe or manifest. Otherwise it's *good*.
+- An audit's answer about the whole share comes from the manifest alone, whatever state the ledger is in.
+- Salvage takes each stripe from the first `needed` listed libraries at which it's good, and reads neither share nor ledger of later ones for that stripe. Before it fails at a stripe it tries every listed library, so all the bad copies are reported.
+- A patch looks at its own ledger before it reads a stripe's slivers, so if both are at fault, it names the ledger.
+- A patch's list of stripes has to rise. It's refused for its first entry that's unknown, the same as the one before, or lower. An empty list reads and writes nothing, but a bad library number is still refused.
 - A block is from 1 byte to 16 MiB. Its size is part of the format, and is kept in the manifest.
 - A source that reports a negative count, or more bytes than it had room for, causes a panic.
