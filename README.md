@@ -102,6 +102,19 @@ Every field is required, and each list has one item for each library. Spacing, t
      "hashes":{"collection":"70bbN1HY6Zk=","shares":["70bbN1HY6Zk=","70bbN1HY6Zk=","70bbN1HY6Zk="]},
      "check":"DjhAa8VXlhk="}
 
+A ledger has a part of 20 bytes for each stripe, in order, with no header. Its numbers are unsigned, with their high bytes first:
+
+| Bytes | What they hold |
+|-|-|
+| 0 to 3 | The CRC-32C of the library's stripe, which is its d blocks |
+| 4 to 11 | The XXH64 of that stripe, with seed 0 |
+| 12 to 19 | The part's *seal*, which is the XXH64, with seed 0, of 36 bytes: the manifest's `check`, the library's number and the stripe's number, at 8 bytes each, and then bytes 0 to 11 of the part |
+
+A part is sound if it's all there and its seal is right. With (3, 1, 1) and blocks of 4, library 2's ledger for the collection "stripes" is these two parts, in hex:
+
+    f69736356622b49e81321f578783948266dbba00
+    899bde698d19875d1ab2e0213372efae600874b9
+
 ## What's proved, and what's tested
 Proved, for every code and every size of collection:
 - **Encoding.** If `encode` succeeds, it has written each library's share of the bytes that it read, in the format above. The manifest has their size and checksums.

@@ -9,12 +9,13 @@
 
 pub module
 
-part encoding, restoring, planning, repairing
+part encoding, restoring, planning, repairing, auditing
 part proofs/encoding, proofs/repairing, proofs/solving, proofs/restoring
 
 import ./src/blocks { Blocks, Width, combined }
 import ./src/code as codes { column_blocks, position, weights_of }
 import ./src/format { column_of, is_share, is_sliver, matrices_in, row_of, rows_in }
+import ./src/ledger as ledgers { Fingerprint, Owner }
 import ./src/manifest as manifests
 import ./src/matrix { Row, applied }
 import ./src/problem
@@ -32,6 +33,13 @@ pub type Problem = problem.Problem
 // How wide the blocks are in the stripe that comes after `done` matrices.
 fn stripe_width(manifest: Manifest, done: Int) -> Width {
   min(manifest.sliver_size() - done, manifest.code.block_size)
+}
+
+// How wide the blocks are in a stripe, by its number.
+fn width_of(manifest: Manifest, stripe: Int) -> Width {
+  require 0 <= stripe < manifest.stripe_count()
+
+  stripe_width(manifest, stripe * manifest.code.block_size)
 }
 
 spec fn is_between_stripes(manifest: Manifest, done: Int) -> Bool {

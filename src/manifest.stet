@@ -22,6 +22,9 @@ pub fn Manifest.share_size(self) -> Int { @code.share_size(@size) }
 // How many bytes each helper sends for a repair.
 pub fn Manifest.sliver_size(self) -> Size { @code.sliver_size(@size) }
 
+// How many stripes the collection and each share have.
+pub fn Manifest.stripe_count(self) -> Size { @sliver_size().ceil_div(@code.block_size) }
+
 // A manifest is saved with a check of its own, so that a damaged one is refused as it's read back,
 // and no call ever judges a share by it.
 data Saved {
@@ -63,7 +66,7 @@ pub Manifest is StandIn {
   }
 }
 
-fn check_of(manifest: Manifest) -> Hash { xxh.xxh64(checked_bytes(manifest)).be_bytes() }
+pub fn check_of(manifest: Manifest) -> Hash { xxh.xxh64(checked_bytes(manifest)).be_bytes() }
 
 // Every value in the manifest, as README.md lays them out.
 fn checked_bytes(manifest: Manifest) -> List<u8> {

@@ -1,0 +1,40 @@
+// A ledger has a part for each stripe of a share, by which that stripe can be checked alone.
+// README.md gives the format.
+import crc
+import xxh
+import ./manifest as manifests { Manifest }
+import ./stream { Hash }
+
+pub const part_size = 20
+
+pub type Part = [u8; part_size]
+
+// A stripe's CRC-32C and its XXH64, which the manifest has for a whole share.
+pub data Fingerprint { checksum: u32, hash: u64 }
+
+pub fn Fingerprint.of(stripe: [u8]) -> Fingerprint {
+  Fingerprint { checksum: crc.crc32c(0, stripe), hash: xxh.xxh64(stripe) }
+}
+
+// Whose ledger it is: one library's, for one manifest.
+pub data Owner { manifest_check: Hash, library: Size }
+
+pub fn Owner.new(manifest: Manifest, library: Size) -> Owner {
+  Owner { manifest_check: manifests.check_of(manifest), library }
+}
+
+// The seal at the end of a part shows damage to it, and keeps it from being taken for another
+// manifest's, library's or stripe's. Either would get a healthy stripe called damaged.
+pub fn Owner.part(self, stripe: Size, fingerprint: Fingerprint) -> Part {
+  var part = [u8(0); part_size]
+  part[..4].copy_from(fingerprint.checksum.be_bytes())
+  part[4..12].copy_from(fingerprint.hash.be_bytes())
+
+  var sealed = [u8(0); 36]
+  sealed[..8].copy_from(@manifest_check)
+  sealed[8..16].copy_from(u64(@library).be_bytes())
+  sealed[16..24].copy_from(u64(stripe).be_bytes())
+  sealed[24..].copy_from(part[..12])
+  part[12..].copy_from(xxh.xxh64(sealed).be_bytes())
+  part
+}

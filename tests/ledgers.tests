@@ -1,0 +1,89 @@
+// Ledgers are stored, so a change to these bytes is a change of format.
+import codec
+import crc
+import json
+import random
+import regenerating { Code, Problem }
+import xxh
+import ./memory { Consortium, any_consortium, noise, read_at }
+import ./rot { Archive, sample }
+
+data Saved { check: [u8; 8] }
+
+Saved is json.Json
+
+// This follows README.md, and has no code in common with the package.
+fn plain_ledger(consortium: Consortium, library: Int) -> List<u8> {
+  code = consortium.manifest.code
+  check = json.decode<Saved>(json.encode(consortium.manifest)).check
+  var ledger = List<u8>(), number: u64 = 0
+  for stripe in consortium.shares[library].chunks(code.helpers * code.block_size) {
+    var part = List<u8>()
+    part.put_be32(crc.crc32c(0, stripe))
+    part.put_be64(xxh.xxh64(stripe))
+    part.put_be64(xxh.xxh64(concat([check, u64(library).be_bytes(), number.be_bytes(), part])))
+    ledger.extend(part)
+    number += 1
+  }
+
+  ledger
+}
+
+test "README.md's ledger is the one that a separate program worked out" {
+  archive = Archive.new(Consortium.new(Code.new(3, 1, 1, block_size: 4), "stripes"))
+  expect codec.hex(archive.ledgers[2].bytes[..20]) == "f69736356622b49e81321f578783948266dbba00"
+  expect codec.hex(archive.ledgers[2].bytes[20..]) == "899bde698d19875d1ab2e0213372efae600874b9"
+}
+
+test "any code has the plain version's ledgers" (seed: u32) {
+  var rng = random.new(seed)
+  archive = Archive.new(any_consortium(edit rng))
+  for library, ledger in archive.ledgers {
+    expect ledger.bytes == plain_ledger(archive.original, library)
+    expect ledger.bytes.size == 20 * archive.manifest.stripe_count()
+  }
+}
+
+test "high library and stripe numbers have the plain version's ledgers" {
+  archive = Archive.new(Consortium.new(Code.new(256, 1, 1, block_size: 1), noise(300)))
+  expect archive.ledgers[255].bytes == plain_ledger(archive.original, 255)
+}
+
+test "an empty collection has empty ledgers" {
+  expect Archive.new(Consortium.new(Code.new(6, 3, 4), [])).ledgers.all(file => file.bytes == [])
+}
+
+test "extra bytes after a share don't change its ledger" {
+  var archive = sample()
+  archive.shares[2].bytes.extend("extra")
+  expect archive.make_ledger(2) == archive.ledgers[2].bytes
+}
+
+test "a ledger isn't made from a share that's changed, cut or unreadable" {
+  var changed = sample(), cut = sample(), unreadable = sample()
+  for at in [1023, 1024, 4447] { changed.shares[2].bytes[at] ^= 1 }
+  expect changed.make_ledger(2) fails Problem.damaged_share(2)
+  cut.shares[2].bytes.truncate(3000)
+  expect cut.make_ledger(2) fails Problem.short_share(2)
+  unreadable.shares[2].bad_sector = (1024, 2048)
+  expect unreadable.make_ledger(2) fails Problem.short_share(2)
+}
+
+test "a share with any byte damaged never gets a whole ledger" {
+  consortium = Consortium.new(Code.new(5, 2, 3, block_size: 3), noise(37))
+  var share = copy consortium.shares[3], ledger = List<u8>()
+  share[each(0..24)] ^= 1
+  expect regenerating.make_ledger(
+    consortium.manifest,
+    3,
+    (at, edit into) => read_at(share, at, edit into),
+    bytes => ledger.extend(bytes),
+  ) fails Problem.damaged_share(3)
+  expect ledger.size == 40
+}
+
+test "a ledger is only made for one of the libraries" {
+  var archive = sample()
+  library = each(-1, 6)
+  expect archive.make_ledger(library) fails Problem.no_such_library(library)
+}
