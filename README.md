@@ -16,6 +16,7 @@ Add it with `stet add PATH_TO_THIS_FOLDER consortium/regenerating`.
 import consortium/regenerating { Code }
 
 fn read_at(bytes: [u8], at: Int, edit into: [u8]) -> Int {
+  if at >= bytes.size { return 0 }
   count = min(into.size, bytes.size - at)
   into[..count].copy_from(bytes[at..at + count])
   count

@@ -26,3 +26,54 @@ pub fn make_ledger<E>(
     ledger.write(owner.part(stripe, Fingerprint.of(row)), sink)
   }
 }
+
+// Reads a library's share and its ledger, each by `source(offset, edit into)`, and calls
+// `report(stripe, flaw)` for each stripe that isn't good, in order. Returns whether the whole share
+// matches the manifest, which doesn't depend on the ledger.
+pub fn audit<E>(
+  manifest: Manifest,
+  library: Int,
+  share: fn(Int, edit [u8]) -> Int fails E,
+  ledger: fn(Int, edit [u8]) -> Int fails E,
+  report: fn(Int, Flaw) fails E,
+) -> Bool fails E | Problem {
+  check_library(manifest.code, library)
+
+  owner = Owner.new(manifest, library)
+  count = manifest.code.helpers
+  var found = Stream.new(), blocks = Blocks.new(count, stripe_width(manifest, 0))
+  for stripe in 0..manifest.stripe_count() {
+    blocks.narrow(width_of(manifest, stripe))
+    edit row = blocks.span(0, count)
+    (filled, flaw) = read_copy(manifest.code, owner, stripe, edit row, share, ledger)
+    found.record(row[..filled])
+    if flaw is some(why) { report(stripe, why) }
+  }
+
+  found.size == manifest.share_size() and matches_share(manifest, library, found)
+}
+
+// Reads a library's copy of a stripe. Returns how many bytes it found, and why the copy isn't good.
+fn read_copy<E>(
+  code: Code,
+  owner: Owner,
+  stripe: Size,
+  edit into: [u8],
+  share: fn(Int, edit [u8]) -> Int fails E,
+  ledger: fn(Int, edit [u8]) -> Int fails E,
+) -> (Size, Flaw?) fails E {
+  filled = fill_from(offset_of(code, stripe), edit into, share)
+  if filled < into.size { return (filled, :damaged) }
+  (filled, ledgers.flaw_of(into, read_part(owner, stripe, ledger)))
+}
+
+// Returns what a ledger says of a stripe, or none if that part of it isn't sound.
+fn read_part<E>(
+  owner: Owner,
+  stripe: Size,
+  ledger: fn(Int, edit [u8]) -> Int fails E,
+) -> Fingerprint? fails E {
+  var part = [u8(0); ledgers.part_size]
+  filled = fill_from(stripe * ledgers.part_size, edit part, ledger)
+  owner.fingerprint_in(stripe, part[..filled])
+}

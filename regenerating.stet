@@ -4,6 +4,8 @@
 // The package does no input or output itself. Each call is given a `source` and a `sink`:
 // - A source puts some of a stream's next bytes at the start of `into`, and returns how many, or 0
 //   at the end. It's told their offset, but a stream is read once and in order, so a pipe will do.
+// - The calls that read a ledger may skip forward in it or in a share, even past its end, but never
+//   go back. If such a source returns 0, only that stripe is lost.
 // - A sink appends bytes to a stream.
 // If either fails, the call stops with that failure.
 
@@ -19,7 +21,7 @@ import ./src/ledger as ledgers { Fingerprint, Owner }
 import ./src/manifest as manifests
 import ./src/matrix { Row, applied }
 import ./src/problem
-import ./src/stream { PlainStream, Stream, checksum_of, hash_of }
+import ./src/stream { PlainStream, Stream, checksum_of, fill_from, hash_of }
 import ./src/stripes
 import ./src/vectors { dot, entry, picked }
 
@@ -28,6 +30,7 @@ pub type Count = codes.Count
 pub type BlockSize = codes.BlockSize
 pub type Manifest = manifests.Manifest
 pub type Hashes = manifests.Hashes
+pub type Flaw = ledgers.Flaw
 pub type Problem = problem.Problem
 
 // How wide the blocks are in the stripe that comes after `done` matrices.
@@ -41,6 +44,9 @@ fn width_of(manifest: Manifest, stripe: Int) -> Width {
 
   stripe_width(manifest, stripe * manifest.code.block_size)
 }
+
+// Where a stripe starts in a share.
+fn offset_of(code: Code, stripe: Size) -> Int { stripe * code.block_size * code.helpers }
 
 spec fn is_between_stripes(manifest: Manifest, done: Int) -> Bool {
   0 <= done <= manifest.sliver_size()

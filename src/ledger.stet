@@ -38,3 +38,19 @@ pub fn Owner.part(self, stripe: Size, fingerprint: Fingerprint) -> Part {
   part[12..].copy_from(xxh.xxh64(sealed).be_bytes())
   part
 }
+
+// What a stripe's part of the ledger says of it, or none if the part isn't sound.
+pub fn Owner.fingerprint_in(self, stripe: Size, part: [u8]) -> Fingerprint? {
+  fingerprint = Fingerprint { checksum: try part.be32(0), hash: try part.be64(4) }
+  if part == @part(stripe, fingerprint) { fingerprint } else { none }
+}
+
+// Why a stripe isn't good. It's damaged if some of its bytes are missing, or its part of the ledger
+// is sound and shows a change. Otherwise it's unchecked if that part isn't sound.
+pub type Flaw = damaged | unchecked
+
+// Judges a stripe that has all its bytes.
+pub fn flaw_of(bytes: [u8], listed: Fingerprint?) -> Flaw? {
+  fingerprint = listed else return :unchecked
+  if Fingerprint.of(bytes) == fingerprint { none } else { :damaged }
+}

@@ -1,4 +1,4 @@
-// A source is only called by `Stream.fill`, and a sink only by the two `write`s. They note the
+// A source is only called by `fill_from`, and a sink only by the two `write`s. A stream notes its
 // bytes in a `History`, which is what claims mean by the bytes that a call has read or written.
 import crc
 import xxh { Xxh64 }
@@ -82,21 +82,31 @@ pub fn Stream.fill<E>(edit self, edit into: [u8], source: fn(Int, edit [u8]) -> 
     result <= into.size and @bytes == old @bytes + into[..result]
   }
 
+  filled = fill_from(@size, edit into, source)
+  @record(into[..filled])
+  filled
+}
+
+// Reads from an offset until `into` is full or the source returns 0, and returns how many bytes.
+pub fn fill_from<E>(start: Int, edit into: [u8], source: fn(Int, edit [u8]) -> Int fails E) -> Size
+    fails E {
+  claim if succeeds { result <= into.size }
+
   var filled: Size = 0
   while filled < into.size {
     decreases into.size - filled
 
-    count = source(@size + filled, edit into[filled..])
+    count = source(start + filled, edit into[filled..])
     if count == 0 { break }
     if not (0 < count <= into.size - filled) { panic("a source returned an impossible count") }
     filled += count
   }
 
-  @record(into[..filled])
   filled
 }
 
-fn Stream.record(edit self, bytes: [u8]) {
+// Notes the stream's next bytes.
+pub fn Stream.record(edit self, bytes: [u8]) {
   claim @bytes == old @bytes + bytes
 
   @size += bytes.size

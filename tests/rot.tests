@@ -1,6 +1,7 @@
 // A consortium whose libraries have made their ledgers, and whose disks may then rot.
-import regenerating { Code, Manifest }
-import ./memory { Consortium, read_at }
+import random
+import regenerating { Code, Flaw, Manifest }
+import ./memory { Consortium, any_consortium, read_at }
 
 // A share, a ledger or a sliver. Reading it fails the test if a call goes back.
 pub data File {
@@ -28,6 +29,7 @@ pub fn File.read(edit self, at: Int, edit into: [u8]) -> Int {
 
 pub data Archive {
   original: Consortium,
+  original_ledgers: List<List<u8>> = [],
   manifest: Manifest,
   shares: List<File>,
   ledgers: List<File>,
@@ -37,8 +39,9 @@ pub fn Archive.new(original: Consortium) -> Archive {
   shares = original.shares.map(bytes => File { bytes })
   var archive = Archive { original, manifest: original.manifest, shares, ledgers: [] }
   for library in 0..original.shares.size {
-    ledger = File { bytes: archive.make_ledger(library) }
-    archive.ledgers.push(ledger)
+    bytes = archive.make_ledger(library)
+    archive.original_ledgers.push(bytes)
+    archive.ledgers.push(File { bytes })
   }
 
   archive.rewind()
@@ -67,4 +70,79 @@ pub fn Archive.make_ledger(edit self, library: Int) -> List<u8> {
   )
 
   ledger
+}
+
+// Returns what was reported, and whether the share matches.
+pub fn Archive.audit(edit self, library: Int) -> (List<(Int, Flaw)>, Bool) {
+  @rewind()
+  var reports = List<(Int, Flaw)>()
+  matches = regenerating.audit(
+    @manifest,
+    library,
+    (at, edit into) => @shares[library].read(at, edit into),
+    (at, edit into) => @ledgers[library].read(at, edit into),
+    (stripe, flaw) => reports.push((stripe, flaw)),
+  )
+
+  (reports, matches)
+}
+
+// Any consortium, with up to seven stripes, some of whose shares and ledgers have rotted.
+pub fn any_archive(edit rng: random.Rng) -> Archive {
+  code = any_consortium(edit rng).manifest.code
+  size = rng.between(0, 7 * code.data_blocks() * min(code.block_size, 100))
+  var archive = Archive.new(Consortium.new(code, rng.bytes(size)))
+  for _ in 0..rng.between(0, 3 * code.libraries) {
+    (library, other) = (rng.below(code.libraries), rng.below(code.libraries))
+    if rng.chance(0.6) {
+      archive.shares[library].rot(edit rng, archive.original.shares[other])
+    } else {
+      archive.ledgers[library].rot(edit rng, archive.original_ledgers[other])
+    }
+  }
+
+  archive
+}
+
+fn File.rot(edit self, edit rng: random.Rng, another: [u8]) {
+  if @bytes.is_empty() { return }
+  at = rng.below(@bytes.size)
+  match rng.below(8) {
+    0 => @bytes.truncate(at)
+    1 => @bytes.extend(rng.bytes(30))
+    2 => @bytes = copy another
+    3 => @bytes[at..min(at + 30, @bytes.size)].fill(0)
+    4 => @bad_sector = (at, at + rng.between(1, 30))
+    else => @bytes[at] ^= u8(rng.between(1, 255))
+  }
+}
+
+// The bytes in a range, unless some of them are missing.
+fn File.whole(self, from: Int, to: Int) -> [u8]? {
+  if max(from, @bad_sector.0) < min(to, @bad_sector.1) { return none }
+  @bytes.slice(from, to)
+}
+
+// Where a stripe starts and ends in a share.
+pub fn Archive.bounds(self, stripe: Int) -> (Int, Int) {
+  size = @manifest.code.helpers * @manifest.code.block_size
+  (stripe * size, min((stripe + 1) * size, @original.shares[0].size))
+}
+
+// The ticket's rule, by comparing with what was first stored. It uses no checksum.
+pub fn Archive.plain_flaw(self, library: Int, stripe: Int) -> Flaw? {
+  (from, to) = @bounds(stripe)
+  bytes = @shares[library].whole(from, to) else return :damaged
+  if not @is_sound(library, stripe) { return :unchecked }
+  if bytes == @original.shares[library][from..to] { none } else { :damaged }
+}
+
+pub fn Archive.is_sound(self, library: Int, stripe: Int) -> Bool {
+  (from, to) = (20 * stripe, 20 * stripe + 20)
+  @ledgers[library].whole(from, to) is some(part) and part == @original_ledgers[library][from..to]
+}
+
+pub fn Archive.is_intact(self, library: Int) -> Bool {
+  share = @original.shares[library]
+  @shares[library].whole(0, share.size) is some(bytes) and bytes == share
 }
