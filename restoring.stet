@@ -28,16 +28,7 @@ pub fn restore<E>(
   }
 
   code = manifest.code
-  for at, library in libraries {
-    invariant code.are_libraries(libraries[..at])
-
-    check_library(code, library)
-    if libraries[..at].has(library) { fail Problem.repeated_library(library) }
-  }
-
-  if libraries.size < code.needed {
-    fail Problem.too_few_shares(given: libraries.size, needed: code.needed)
-  }
+  check_libraries(code, libraries)
 
   chosen = libraries[..code.needed]
   solver = Solver.new(code, chosen)
@@ -83,6 +74,21 @@ pub fn restore<E>(
   check_restored(manifest, chosen, shares, collection)
 }
 
+fn check_libraries(code: Code, libraries: [Int]) fails Problem {
+  claim succeeds == (code.are_libraries(libraries) and libraries.size >= code.needed)
+
+  for at, library in libraries {
+    invariant code.are_libraries(libraries[..at])
+
+    check_library(code, library)
+    if libraries[..at].has(library) { fail :repeated_library(library) }
+  }
+
+  if libraries.size < code.needed {
+    fail :too_few_shares(given: libraries.size, needed: code.needed)
+  }
+}
+
 spec fn are_shares(code: Code, chosen: [Int], collection: [u8], shares: [Stream]) -> Bool {
   shares.size == chosen.size
     and every slot, library in chosen { is_share(code, library, collection, shares[slot].bytes) }
@@ -103,8 +109,8 @@ fn check_restored(manifest: Manifest, chosen: [Int], shares: [Stream], collectio
 type Solver {
   weights: List<Row>,
   columns: List<Column>,
+  chosen: List<Int>,
   code: ProofOnly<Code>,
-  chosen: ProofOnly<List<Int>>,
   equations: ProofOnly<List<Row>>,
 }
   claim @is_for(@code, @chosen)
@@ -142,8 +148,8 @@ fn Solver.new(code: Code, chosen: [Int]) -> Solver {
   Solver {
     weights: solution(equations),
     columns,
+    chosen,
     code: proof_only(code),
-    chosen: proof_only(chosen),
     equations: proof_only(equations),
   }
 }

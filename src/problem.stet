@@ -12,6 +12,7 @@ pub type Problem =
   | short_sliver(Int)
   | damaged_sliver
   | wrong_manifest
+  | too_few_copies(stripe: Int, good: Int, needed: Int)
 
 pub Problem is Shown {
   fn text(self) -> Text {
@@ -30,6 +31,8 @@ pub Problem is Shown {
       :short_sliver(helper) => "library {helper}'s sliver ends early"
       :damaged_sliver => "the rebuilt share doesn't match its checksum, so a sliver is wrong"
       :wrong_manifest => "the shares match their checksums, but the collection doesn't"
+      :too_few_copies(stripe, good, needed) =>
+        "stripe {stripe} needs {needed} good copies, and has {good}"
     }
   }
 }

@@ -84,11 +84,6 @@ test "an audit agrees with comparing the bytes, whatever has rotted" (seed: u32)
   var rng = random.new(seed)
   var archive = any_archive(edit rng)
   for library in 0..archive.manifest.code.libraries {
-    var expected = List<(Int, Flaw)>()
-    for stripe in 0..archive.manifest.stripe_count() {
-      if archive.plain_flaw(library, stripe) is some(flaw) { expected.push((stripe, flaw)) }
-    }
-
-    expect archive.audit(library) == (expected, archive.is_intact(library))
+    expect archive.audit(library) == archive.plain_audit(library)
   }
 }

@@ -2,9 +2,10 @@
 import crc
 import json
 import random
-import regenerating { Code, Manifest, Problem }
+import regenerating { Code, Flaw, Manifest, Problem }
 import xxh
 import ./memory { Consortium, noise, rebuild, shuffled }
+import ./rot { Archive }
 
 // Many formats end each page or record with a checksum of it.
 type Seal = unsealed | parity | crc32 | crc32c | crc64 | xxh64
@@ -140,6 +141,35 @@ test "a share is only rebuilt from its own current slivers, whatever the pages h
       expect rebuild(repair, slivers) == current.shares[repair.lost]
     } else {
       expect rebuild(repair, slivers) fails Problem.damaged_sliver
+    }
+  }
+}
+
+test "an older edition's share is passed over, with its older ledger or its newer one" {
+  code = Code.new(3, 1, 1)
+  older = Archive.new(Consortium.new(code, page("old text")))
+  var archive = Archive.new(Consortium.new(code, page("new text")))
+  flaw = each(Flaw.unchecked, Flaw.damaged)
+  archive.shares[0] = older.shares[0]
+  if flaw is :unchecked { archive.ledgers[0] = older.ledgers[0] }
+
+  expect archive.audit(0) == ([(0, flaw)], false)
+  expect archive.salvage([0]) fails Problem.too_few_copies(stripe: 0, good: 0, needed: 1)
+  expect archive.written == []
+  expect archive.salvage([0, 1]) == page("new text")
+  expect archive.passed_over == [(0, 0, flaw)]
+}
+
+test "a ledger only vouches for its own current stripes, whatever the pages hold" (seed: u32) {
+  var rng = random.new(seed)
+  for seal in Seal.all {
+    (older, current) = any_editions(edit rng, seal)
+    stale = Archive.new(older)
+    var archive = Archive.new(current)
+    for library, share in mixed_up(edit rng, older, current).shares {
+      archive.shares[library].bytes = share
+      if rng.chance(0.3) { archive.ledgers[library] = stale.ledgers[library] }
+      expect archive.audit(library) == archive.plain_audit(library)
     }
   }
 }

@@ -33,6 +33,9 @@ pub data Archive {
   manifest: Manifest,
   shares: List<File>,
   ledgers: List<File>,
+  // What the latest salvage wrote and reported, even if it failed.
+  written: List<u8> = [],
+  passed_over: List<(Int, Int, Flaw)> = [],
 }
 
 pub fn Archive.new(original: Consortium) -> Archive {
@@ -85,6 +88,33 @@ pub fn Archive.audit(edit self, library: Int) -> (List<(Int, Flaw)>, Bool) {
   )
 
   (reports, matches)
+}
+
+pub fn Archive.salvage(edit self, libraries: [Int]) -> List<u8> {
+  @rewind()
+  (@written, @passed_over) = ([], [])
+  regenerating.salvage(
+    @manifest,
+    libraries,
+    (library, at, edit into) => @shares[library].read(at, edit into),
+    (library, at, edit into) => @ledgers[library].read(at, edit into),
+    (library, stripe, flaw) => @passed_over.push((library, stripe, flaw)),
+    bytes => @written.extend(bytes),
+  )
+
+  @written
+}
+
+// Whether the latest call asked anything of a library's share or ledger.
+pub fn Archive.was_read(self, library: Int) -> Bool {
+  not (@shares[library].asked.is_empty() and @ledgers[library].asked.is_empty())
+}
+
+// The same, for one stripe.
+pub fn Archive.was_read_at(self, library: Int, stripe: Int) -> Bool {
+  (from, to) = @bounds(stripe)
+  @shares[library].asked.any(at => from <= at < to)
+    or @ledgers[library].asked.any(at => at / 20 == stripe)
 }
 
 // Any consortium, with up to seven stripes, some of whose shares and ledgers have rotted.
@@ -142,7 +172,12 @@ pub fn Archive.is_sound(self, library: Int, stripe: Int) -> Bool {
   @ledgers[library].whole(from, to) is some(part) and part == @original_ledgers[library][from..to]
 }
 
-pub fn Archive.is_intact(self, library: Int) -> Bool {
+pub fn Archive.plain_audit(self, library: Int) -> (List<(Int, Flaw)>, Bool) {
+  var reports = List<(Int, Flaw)>()
+  for stripe in 0..@manifest.stripe_count() {
+    if @plain_flaw(library, stripe) is some(flaw) { reports.push((stripe, flaw)) }
+  }
+
   share = @original.shares[library]
-  @shares[library].whole(0, share.size) is some(bytes) and bytes == share
+  (reports, @shares[library].whole(0, share.size) is some(bytes) and bytes == share)
 }
