@@ -11,7 +11,7 @@
 
 pub module
 
-part encoding, restoring, planning, repairing, auditing, salvaging
+part encoding, restoring, planning, repairing, auditing, salvaging, patching
 part proofs/encoding, proofs/repairing, proofs/solving, proofs/restoring
 
 import ./src/blocks { Blocks, Width, combined }

@@ -13,6 +13,11 @@ pub type Problem =
   | damaged_sliver
   | wrong_manifest
   | too_few_copies(stripe: Int, good: Int, needed: Int)
+  | no_such_stripe(Int)
+  | repeated_stripe(Int)
+  | stripe_out_of_order(Int)
+  | damaged_stripe(library: Int, stripe: Int)
+  | unsound_ledger(library: Int, stripe: Int)
 
 pub Problem is Shown {
   fn text(self) -> Text {
@@ -33,6 +38,11 @@ pub Problem is Shown {
       :wrong_manifest => "the shares match their checksums, but the collection doesn't"
       :too_few_copies(stripe, good, needed) =>
         "stripe {stripe} needs {needed} good copies, and has {good}"
+      :no_such_stripe(stripe) => "there's no stripe {stripe}"
+      :repeated_stripe(stripe) => "stripe {stripe} is given twice"
+      :stripe_out_of_order(stripe) => "stripe {stripe} is given after a later one"
+      :damaged_stripe(library, stripe) => "library {library}'s share is damaged at stripe {stripe}"
+      :unsound_ledger(library, stripe) => "library {library}'s ledger can't check stripe {stripe}"
     }
   }
 }

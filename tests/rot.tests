@@ -33,7 +33,7 @@ pub data Archive {
   manifest: Manifest,
   shares: List<File>,
   ledgers: List<File>,
-  // What the latest salvage wrote and reported, even if it failed.
+  // What the latest call wrote and reported, even if it failed.
   written: List<u8> = [],
   passed_over: List<(Int, Int, Flaw)> = [],
 }
@@ -99,6 +99,22 @@ pub fn Archive.salvage(edit self, libraries: [Int]) -> List<u8> {
     (library, at, edit into) => @shares[library].read(at, edit into),
     (library, at, edit into) => @ledgers[library].read(at, edit into),
     (library, stripe, flaw) => @passed_over.push((library, stripe, flaw)),
+    bytes => @written.extend(bytes),
+  )
+
+  @written
+}
+
+pub fn Archive.patch_sliver(edit self, helper: Int, lost: Int, stripes: [Int]) -> List<u8> {
+  @rewind()
+  @written.clear()
+  regenerating.make_patch_sliver(
+    @manifest,
+    helper,
+    lost,
+    stripes,
+    (at, edit into) => @shares[helper].read(at, edit into),
+    (at, edit into) => @ledgers[helper].read(at, edit into),
     bytes => @written.extend(bytes),
   )
 
