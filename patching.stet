@@ -41,6 +41,48 @@ pub fn make_patch_sliver<E>(
   }
 }
 
+// The damaged library's part in a patch. Reads the slivers by `slivers(helper, offset, edit into)`
+// and its own ledger by `ledger(offset, edit into)`. Gives each rebuilt stripe to
+// `sink(offset, bytes)`, to be written at that offset in the share.
+//
+// A stripe is checked before it's written, so what was written is right even if the call fails.
+pub fn patch<E>(
+  repair: Repair,
+  stripes: [Int],
+  slivers: fn(Int, Int, edit [u8]) -> Int fails E,
+  ledger: fn(Int, edit [u8]) -> Int fails E,
+  sink: fn(Int, [u8]) fails E,
+) fails E | Problem {
+  manifest = repair.manifest
+  check_stripes(manifest, stripes)
+  first = stripes.first() else return
+
+  equations = repair.helpers.map(helper => weights_of(manifest.code, helper))
+  proof codes.helpers_are_independent(manifest.code, repair.helpers, equations)
+  weights = solution(equations)
+
+  // The buffer holds a block from each helper, and then a stripe of the share.
+  owner = Owner.new(manifest, repair.lost)
+  count = repair.helpers.size
+  sources = first_blocks(count)
+  var received = List.filled(count, Stream.new()), mended = PlainStream.new()
+  var blocks = Blocks.new(2 * count, width_of(manifest, first))
+  for stripe in stripes {
+    listed = read_part(owner, stripe, ledger)
+      else fail Problem.unsound_ledger(library: repair.lost, stripe: stripe)
+
+    blocks.narrow(width_of(manifest, stripe))
+    if read_stripe(repair.helpers, edit received, edit blocks, 0, 1, slivers) is some(helper) {
+      fail Problem.short_patch_sliver(helper: helper, stripe: stripe)
+    }
+
+    rebuild_stripe(edit blocks, weights, sources)
+    row = blocks.span(count, count)
+    if Fingerprint.of(row) != listed { fail Problem.wrong_patch_sliver(stripe: stripe) }
+    mended.write(row, bytes => sink(offset_of(manifest.code, stripe), bytes))
+  }
+}
+
 fn check_stripes(manifest: Manifest, stripes: [Int]) fails Problem {
   var previous = -1
   for stripe in stripes {

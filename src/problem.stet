@@ -18,6 +18,8 @@ pub type Problem =
   | stripe_out_of_order(Int)
   | damaged_stripe(library: Int, stripe: Int)
   | unsound_ledger(library: Int, stripe: Int)
+  | short_patch_sliver(helper: Int, stripe: Int)
+  | wrong_patch_sliver(stripe: Int)
 
 pub Problem is Shown {
   fn text(self) -> Text {
@@ -43,6 +45,10 @@ pub Problem is Shown {
       :stripe_out_of_order(stripe) => "stripe {stripe} is given after a later one"
       :damaged_stripe(library, stripe) => "library {library}'s share is damaged at stripe {stripe}"
       :unsound_ledger(library, stripe) => "library {library}'s ledger can't check stripe {stripe}"
+      :short_patch_sliver(helper, stripe) =>
+        "library {helper}'s sliver ends early, at stripe {stripe}"
+      :wrong_patch_sliver(stripe) =>
+        "the rebuilt stripe {stripe} doesn't match the ledger, so a sliver is wrong"
     }
   }
 }

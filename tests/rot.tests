@@ -1,6 +1,6 @@
 // A consortium whose libraries have made their ledgers, and whose disks may then rot.
 import random
-import regenerating { Code, Flaw, Manifest }
+import regenerating { Code, Flaw, Manifest, Repair }
 import ./memory { Consortium, any_consortium, read_at }
 
 // A share, a ledger or a sliver. Reading it fails the test if a call goes back.
@@ -36,6 +36,10 @@ pub data Archive {
   // What the latest call wrote and reported, even if it failed.
   written: List<u8> = [],
   passed_over: List<(Int, Int, Flaw)> = [],
+  // The offset and size of each write of the latest patch.
+  patched: List<(Int, Int)> = [],
+  // What each library has sent for a patch.
+  slivers: List<File> = [],
 }
 
 pub fn Archive.new(original: Consortium) -> Archive {
@@ -45,6 +49,7 @@ pub fn Archive.new(original: Consortium) -> Archive {
     bytes = archive.make_ledger(library)
     archive.original_ledgers.push(bytes)
     archive.ledgers.push(File { bytes })
+    archive.slivers.push(File { bytes: [] })
   }
 
   archive.rewind()
@@ -60,6 +65,7 @@ pub fn sample() -> Archive {
 fn Archive.rewind(edit self) {
   for edit file in @shares { (file.position, file.asked) = (0, []) }
   for edit file in @ledgers { (file.position, file.asked) = (0, []) }
+  for edit file in @slivers { (file.position, file.asked) = (0, []) }
 }
 
 pub fn Archive.make_ledger(edit self, library: Int) -> List<u8> {
@@ -121,6 +127,31 @@ pub fn Archive.patch_sliver(edit self, helper: Int, lost: Int, stripes: [Int]) -
   @written
 }
 
+pub fn Archive.send_slivers(edit self, repair: Repair, stripes: [Int]) {
+  for helper in repair.helpers {
+    bytes = @patch_sliver(helper, repair.lost, stripes)
+    @slivers[helper] = File { bytes }
+  }
+}
+
+// Patches the share in place, from the slivers that were sent.
+pub fn Archive.patch(edit self, repair: Repair, stripes: [Int]) {
+  @rewind()
+  @patched.clear()
+  regenerating.patch(
+    repair,
+    stripes,
+    (helper, at, edit into) => @slivers[helper].read(at, edit into),
+    (at, edit into) => @ledgers[repair.lost].read(at, edit into),
+    (at, bytes) => {
+      expect bytes == @original.shares[repair.lost][at..at + bytes.size]
+      @shares[repair.lost].bytes.grow_to(at + bytes.size, 0)
+      @shares[repair.lost].bytes[at..at + bytes.size].copy_from(bytes)
+      @patched.push((at, bytes.size))
+    },
+  )
+}
+
 // Whether the latest call asked anything of a library's share or ledger.
 pub fn Archive.was_read(self, library: Int) -> Bool {
   not (@shares[library].asked.is_empty() and @ledgers[library].asked.is_empty())
@@ -150,7 +181,7 @@ pub fn any_archive(edit rng: random.Rng) -> Archive {
   archive
 }
 
-fn File.rot(edit self, edit rng: random.Rng, another: [u8]) {
+pub fn File.rot(edit self, edit rng: random.Rng, another: [u8]) {
   if @bytes.is_empty() { return }
   at = rng.below(@bytes.size)
   match rng.below(8) {
@@ -164,7 +195,7 @@ fn File.rot(edit self, edit rng: random.Rng, another: [u8]) {
 }
 
 // The bytes in a range, unless some of them are missing.
-fn File.whole(self, from: Int, to: Int) -> [u8]? {
+pub fn File.whole(self, from: Int, to: Int) -> [u8]? {
   if max(from, @bad_sector.0) < min(to, @bad_sector.1) { return none }
   @bytes.slice(from, to)
 }
