@@ -1,7 +1,7 @@
-// Times each call on a collection in memory. Speeds are in bytes of the collection for encoding and
-// restoring, and in bytes of a share for a repair.
+// Times each call on a collection in memory. Speeds are in bytes of the collection for encoding,
+// restoring and salvaging, and otherwise in bytes of a share.
 import random
-import regenerating { Code }
+import regenerating { Code, Manifest }
 
 data Usage {}
 
@@ -98,4 +98,50 @@ fn main() {
       _ => {},
     ),
   )
+
+  report_ledgers(manifest, shares)
+}
+
+fn report_ledgers(manifest: Manifest, shares: [List<u8>]) {
+  var ledgers = List.filled(shares.size, List<u8>())
+  report("make a ledger", manifest.share_size() * shares.size, () => {
+    for library, edit ledger in ledgers {
+      ledger.clear()
+      regenerating.make_ledger(
+        manifest,
+        library,
+        (at, edit into) => read_at(shares[library], at, edit into),
+        bytes => ledger.extend(bytes),
+      )
+    }
+  })
+
+  report("audit", manifest.share_size(), () => {
+    _ = regenerating.audit(
+      manifest,
+      0,
+      (at, edit into) => read_at(shares[0], at, edit into),
+      (at, edit into) => read_at(ledgers[0], at, edit into),
+      (_, _) => {},
+    )
+  })
+
+  // With every other stripe of the last share missing, each stripe needs a new solver.
+  last = shares.size - 1
+  stripe_size = manifest.code.helpers * manifest.code.block_size
+  for (title, has_gaps) in [("salvage, last shares", false), ("salvage, with gaps", true)] {
+    report(title, manifest.size, () => {
+      regenerating.salvage(
+        manifest,
+        List.filled_by(shares.size, at => last - at),
+        (library, at, edit into) => {
+          if has_gaps and library == last and at / stripe_size % 2 == 1 { return 0 }
+          read_at(shares[library], at, edit into)
+        },
+        (library, at, edit into) => read_at(ledgers[library], at, edit into),
+        (_, _, _) => {},
+        _ => {},
+      )
+    })
+  }
 }

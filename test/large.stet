@@ -1,6 +1,6 @@
 // Runs the built package on more data, and on larger codes, than the other tests have time for.
 import random
-import regenerating { Code }
+import regenerating { Code, Manifest }
 
 data Mismatch { what: Text }
 
@@ -55,6 +55,72 @@ fn round_trip(code: Code, size: Size) {
     bytes => restored.extend(bytes),
   )
   if restored != collection { fail Mismatch { what: "the restored collection" } }
+
+  survive_rot(manifest, collection, edit shares)
+}
+
+// Damages the first and last stripes of the last share, and then salvages around it and patches it.
+fn survive_rot(manifest: Manifest, collection: [u8], edit shares: [List<u8>]) {
+  var ledgers = List.filled(shares.size, List<u8>())
+  for library, edit ledger in ledgers {
+    regenerating.make_ledger(
+      manifest,
+      library,
+      (at, edit into) => read_at(shares[library], at, edit into),
+      bytes => ledger.extend(bytes),
+    )
+  }
+
+  lost = shares.size - 1
+  original = copy shares[lost]
+  shares[lost][0] ^= 1
+  shares[lost][original.size - 1] ^= 2
+
+  var stripes = List<Int>()
+  matches = regenerating.audit(
+    manifest,
+    lost,
+    (at, edit into) => read_at(shares[lost], at, edit into),
+    (at, edit into) => read_at(ledgers[lost], at, edit into),
+    (stripe, _) => stripes.push(stripe),
+  )
+  if matches or stripes != Set.of([0, manifest.stripe_count() - 1]).keys() {
+    fail Mismatch { what: "the audit" }
+  }
+
+  var salvaged = List<u8>()
+  regenerating.salvage(
+    manifest,
+    List.filled_by(shares.size, at => lost - at),
+    (library, at, edit into) => read_at(shares[library], at, edit into),
+    (library, at, edit into) => read_at(ledgers[library], at, edit into),
+    (_, _, _) => {},
+    bytes => salvaged.extend(bytes),
+  )
+  if salvaged != collection { fail Mismatch { what: "the salvaged collection" } }
+
+  repair = regenerating.plan_repair(manifest, lost, List.filled_by(shares.size, at => some(-at)))
+  var slivers = List.filled(shares.size, List<u8>())
+  for helper in repair.helpers {
+    regenerating.make_patch_sliver(
+      manifest,
+      helper,
+      lost,
+      stripes,
+      (at, edit into) => read_at(shares[helper], at, edit into),
+      (at, edit into) => read_at(ledgers[helper], at, edit into),
+      bytes => slivers[helper].extend(bytes),
+    )
+  }
+
+  regenerating.patch(
+    repair,
+    stripes,
+    (helper, at, edit into) => read_at(slivers[helper], at, edit into),
+    (at, edit into) => read_at(ledgers[lost], at, edit into),
+    (at, bytes) => shares[lost][at..at + bytes.size].copy_from(bytes),
+  )
+  if shares[lost] != original { fail Mismatch { what: "the patched share" } }
 }
 
 fn main() {
