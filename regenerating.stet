@@ -12,16 +12,18 @@
 pub module
 
 part encoding, restoring, planning, repairing, auditing, salvaging, patching
-part proofs/encoding, proofs/repairing, proofs/solving, proofs/restoring
+part proofs/encoding, proofs/repairing, proofs/solving, proofs/restoring, proofs/salvaging
 
 import ./src/blocks { Blocks, Width, combined }
 import ./src/code as codes { column_blocks, position, weights_of }
-import ./src/format { column_of, is_share, is_sliver, matrices_in, row_of, rows_in }
+import ./src/format {
+  column_of, data_in, is_copy, is_share, is_sliver, matrices_in, row_of, rows_in,
+}
 import ./src/ledger as ledgers { Fingerprint, Owner }
 import ./src/manifest as manifests
 import ./src/matrix { Row, applied }
 import ./src/problem
-import ./src/stream { PlainStream, Stream, checksum_of, fill_from, hash_of }
+import ./src/stream { Hash, PlainStream, Stream, checksum_of, fill_from, hash_of }
 import ./src/stripes
 import ./src/vectors { dot, entry, picked }
 

@@ -1,6 +1,6 @@
 // What shares and slivers are, as README.md's format has it. This is only for claims.
 import ./code as codes { Code, position }
-import ./stripes { sections }
+import ./stripes { sections, stripe_of }
 import ./vectors { dot, entry }
 
 // One column of the symmetric matrix M that some data fills. The corner is zero.
@@ -61,6 +61,46 @@ pub proof fn shares_are_unique(code: Code, library: Int, collection: [u8], a: [u
   claim a == b
 
   stripes.same_sections(a, b, code.helpers, code.block_size)
+}
+
+// The collection's bytes in one stripe.
+pub spec fn data_in(code: Code, collection: [u8], stripe: Int) -> [u8] {
+  stripe_of(collection, code.data_blocks() * code.block_size, stripe)
+}
+
+// These bytes are what a library stores for one stripe of a collection.
+pub spec fn is_copy(code: Code, library: Int, collection: [u8], stripe: Int, bytes: [u8]) -> Bool {
+  opaque
+  is_share(code, library, data_in(code, collection, stripe), bytes)
+}
+
+// A share is made of such copies.
+pub proof fn share_has_copies(
+  code: Code,
+  library: Int,
+  collection: [u8],
+  share: [u8],
+  stripe: Int,
+) {
+  spec bytes = stripe_of(share, code.helpers * code.block_size, stripe)
+
+  require is_share(code, library, collection, share), stripe >= 0
+
+  claim is_copy(code, library, collection, stripe, bytes)
+
+  stripes.stands_alone(collection, code.data_blocks(), code.block_size, stripe)
+  stripes.stands_alone(share, code.helpers, code.block_size, stripe)
+  (matrices, rows) = (matrices_in(code, data_in(code, collection, stripe)), rows_in(code, bytes))
+  prove rows.size == matrices.size
+  stripes.has_whole_vectors(
+    share,
+    code.helpers,
+    code.block_size,
+    stripe,
+    matrices_in(code, collection).size,
+  )
+  prove bytes.size == matrices.size * code.helpers
+  prove every at, data in matrices { rows[at] == row_of(code, library, data) }
 }
 
 // A sliver has the one byte w(helper) * M * w(lost) for each matrix.

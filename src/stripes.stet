@@ -28,6 +28,55 @@ spec fn stripe_sections(stripe: [u8], count: Int) -> [List<u8>] {
   range_list(0, width).map(at => section(stripe, count, width, at))
 }
 
+// One stripe of a list, in which all but the last have `size` items.
+pub spec fn stripe_of<T: Exact>(items: [T], size: Int, stripe: Int) -> [T] {
+  require size > 0
+
+  items[min(max(stripe, 0) * size, items.size)..].first_items(size)
+}
+
+// A stripe holds the same matrices alone as it does in its stream.
+pub proof fn stands_alone(bytes: [u8], count: Int, block_size: Int, stripe: Int) {
+  require count > 0, block_size > 0, stripe >= 0
+  decreases stripe
+  claim sections(stripe_of(bytes, count * block_size, stripe), count, block_size)
+    == stripe_of(sections(bytes, count, block_size), block_size, stripe)
+
+  if bytes.is_empty() { return }
+  size = min(bytes.size, count * block_size)
+  (first, rest) =
+    (stripe_sections(bytes[..size], count), sections(bytes[size..], count, block_size))
+  prove sections(bytes, count, block_size) == first + rest
+  prove first.size <= block_size and (first.size == block_size or rest.is_empty())
+  if stripe == 0 {
+    prove sections(bytes[..size], count, block_size) == first
+    return
+  }
+
+  stands_alone(bytes[size..], count, block_size, stripe - 1)
+  prove stripe_of(bytes, count * block_size, stripe)
+    == stripe_of(bytes[size..], count * block_size, stripe - 1)
+  prove stripe_of(first + rest, block_size, stripe) == stripe_of(rest, block_size, stripe - 1)
+}
+
+// If a stream needs no padding, nor does any of its stripes.
+pub proof fn has_whole_vectors(
+  bytes: [u8],
+  count: Int,
+  block_size: Int,
+  stripe: Int,
+  vectors: Int,
+) {
+  spec left = vectors - min(stripe * block_size, vectors)
+
+  require count > 0, block_size > 0, stripe >= 0, bytes.size == vectors * count
+
+  claim stripe_of(bytes, count * block_size, stripe).size == min(left, block_size) * count
+
+  prove min(stripe * (count * block_size), bytes.size) == min(stripe * block_size, vectors) * count
+  prove min(left * count, count * block_size) == min(left, block_size) * count
+}
+
 proof fn appends(bytes: [u8], stripe: [u8], count: Int, block_size: Int, stripes: Int) {
   require count > 0, block_size > 0, stripes >= 0
   require bytes.size == stripes * (count * block_size), 0 < stripe.size <= count * block_size
