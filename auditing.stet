@@ -10,6 +10,14 @@ pub fn make_ledger<E>(
   source: fn(Int, edit [u8]) -> Int fails E,
   sink: fn([u8]) fails E,
 ) fails E | Problem {
+  // A ledger only gets its last part once the whole share has matched the manifest.
+  claim before PlainStream.write(written, part, _) {
+    written.bytes.size + part.size < ledgers.part_size * manifest.stripe_count()
+      or any matches_share(used, checked, read) returned true {
+        used == manifest and checked == library and read.size == manifest.share_size()
+      }
+  } except [source, sink]
+
   check_library(manifest.code, library)
 
   owner = Owner.new(manifest, library)
@@ -17,9 +25,14 @@ pub fn make_ledger<E>(
   var share = Stream.new(), ledger = PlainStream.new()
   var blocks = Blocks.new(count, stripe_width(manifest, 0))
   for stripe in 0..manifest.stripe_count() {
+    invariant ledger.bytes.size == ledgers.part_size * stripe
+    invariant share.size == count * min(stripe * manifest.code.block_size, manifest.sliver_size())
+
     blocks.narrow(width_of(manifest, stripe))
     edit row = blocks.span(0, count)
     if share.fill(edit row, source) < row.size { fail Problem.short_share(library) }
+    proof stripes_tile(manifest, stripe)
+    prove share.size == count * min((stripe + 1) * manifest.code.block_size, manifest.sliver_size())
 
     // This comes before the last part, so that a damaged share never gets a whole ledger.
     if stripe == manifest.stripe_count() - 1 { check_share(manifest, library, share) }
@@ -62,6 +75,13 @@ fn read_copy<E>(
   share: fn(Int, edit [u8]) -> Int fails E,
   ledger: fn(Int, edit [u8]) -> Int fails E,
 ) -> (Size, Flaw?) fails E {
+  // A copy is only good if it's all there, and matches its own part of the ledger.
+  claim if succeeds and result.1 is none {
+    result.0 == into.size
+      and last read_part(owner, stripe) returned some(listed)
+      and listed == Fingerprint.of(into)
+  } except [share, ledger]
+
   filled = fill_from(offset_of(code, stripe), edit into, share)
   if filled < into.size { return (filled, :damaged) }
   (filled, ledgers.flaw_of(into, read_part(owner, stripe, ledger)))

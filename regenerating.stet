@@ -12,7 +12,8 @@
 pub module
 
 part encoding, restoring, planning, repairing, auditing, salvaging, patching
-part proofs/encoding, proofs/repairing, proofs/solving, proofs/restoring, proofs/salvaging
+part proofs/encoding, proofs/repairing, proofs/solving, proofs/restoring
+part proofs/auditing, proofs/salvaging
 
 import ./src/blocks { Blocks, Width, combined }
 import ./src/code as codes { column_blocks, position, weights_of }

@@ -41,6 +41,9 @@ pub fn Owner.part(self, stripe: Size, fingerprint: Fingerprint) -> Part {
 
 // What a stripe's part of the ledger says of it, or none if the part isn't sound.
 pub fn Owner.fingerprint_in(self, stripe: Size, part: [u8]) -> Fingerprint? {
+  // It accepts just the parts that could have been made for this owner and stripe.
+  claim every made: Fingerprint { (result == made) == (part == @part(stripe, made)) }
+
   fingerprint = Fingerprint { checksum: try part.be32(0), hash: try part.be64(4) }
   if part == @part(stripe, fingerprint) { fingerprint } else { none }
 }
@@ -53,4 +56,20 @@ pub type Flaw = damaged | unchecked
 pub fn flaw_of(bytes: [u8], listed: Fingerprint?) -> Flaw? {
   fingerprint = listed else return :unchecked
   if Fingerprint.of(bytes) == fingerprint { none } else { :damaged }
+}
+
+// A stripe is good by the part that was made for it.
+pub proof fn healthy_is_good(owner: Owner, stripe: Size, bytes: [u8]) {
+  spec part = owner.part(stripe, Fingerprint.of(bytes))
+  claim flaw_of(bytes, owner.fingerprint_in(stripe, part)) is none
+}
+
+// Whatever a ledger holds, a stripe is only good by the part that those bytes would be given, and
+// only damaged by one that was sealed for other bytes.
+pub proof fn needs_a_seal(owner: Owner, stripe: Size, bytes: [u8], part: [u8]) {
+  spec listed = owner.fingerprint_in(stripe, part)
+  claim if flaw_of(bytes, listed) is none { part == owner.part(stripe, Fingerprint.of(bytes)) }
+  claim if flaw_of(bytes, listed) == :damaged {
+    listed is some(other) and other != Fingerprint.of(bytes) and part == owner.part(stripe, other)
+  }
 }
