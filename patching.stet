@@ -14,6 +14,18 @@ pub fn make_patch_sliver<E>(
   ledger: fn(Int, edit [u8]) -> Int fails E,
   sink: fn([u8]) fails E,
 ) fails E | Problem {
+  // It only sends a block for a stripe that's good, and sends just one for each that's listed.
+  claim before PlainStream.write(_, _, _) {
+    last read_copy(_, owner, stripe) returned found
+      and found.1 is none
+      and owner == Owner.new(manifest, helper)
+      and stripes.has(stripe)
+  } except [share, ledger, sink]
+
+  claim if succeeds and not stripes.is_empty() {
+    last PlainStream.write(sent) returned _ and sent.bytes.size == total_width(manifest, stripes)
+  } except [share, ledger, sink]
+
   code = manifest.code
   check_library(code, helper)
   check_library(code, lost)
@@ -27,7 +39,12 @@ pub fn make_patch_sliver<E>(
   count = weights.size
   sources = first_blocks(count)
   var sliver = PlainStream.new(), blocks = Blocks.new(count + 1, width_of(manifest, first))
-  for stripe in stripes {
+  for done, stripe in stripes {
+    invariant blocks.count == count + 1
+      and sliver.bytes.size == total_width(manifest, stripes[..done])
+    invariant done == 0
+      or (last PlainStream.write(sent) returned _ and sent.bytes.size == sliver.bytes.size)
+
     blocks.narrow(width_of(manifest, stripe))
     (_, flaw) = read_copy(code, owner, stripe, edit blocks.span(0, count), share, ledger)
     match flaw {
@@ -53,6 +70,21 @@ pub fn patch<E>(
   ledger: fn(Int, edit [u8]) -> Int fails E,
   sink: fn(Int, [u8]) fails E,
 ) fails E | Problem {
+  // It only writes a listed stripe that matches its part of the library's own ledger.
+  claim before PlainStream.write(_, bytes, _) {
+    last read_part(owner, stripe) returned some(listed)
+      and listed == Fingerprint.of(bytes)
+      and owner == Owner.new(repair.manifest, repair.lost)
+      and stripes.has(stripe)
+  } except [slivers, ledger, sink]
+
+  // It downloads exactly as much as it writes, which is the size of the listed stripes.
+  claim if succeeds and not stripes.is_empty() {
+    (helpers, width) = (repair.manifest.code.helpers, total_width(repair.manifest, stripes))
+    (last PlainStream.write(share) returned _ and share.bytes.size == helpers * width)
+      and has_downloaded(helpers, width)
+  } except [slivers, ledger, sink]
+
   manifest = repair.manifest
   check_stripes(manifest, stripes)
   first = stripes.first() else return
@@ -65,27 +97,55 @@ pub fn patch<E>(
   owner = Owner.new(manifest, repair.lost)
   count = repair.helpers.size
   sources = first_blocks(count)
-  var received = List.filled(count, Stream.new()), mended = PlainStream.new()
+  var downloads = List.filled(count, Stream.new()), mended = PlainStream.new()
   var blocks = Blocks.new(2 * count, width_of(manifest, first))
-  for stripe in stripes {
+  for done, stripe in stripes {
+    spec width = total_width(manifest, stripes[..done])
+
+    invariant blocks.count == 2 * count and mended.bytes.size == count * width
+    invariant downloads.size == count and every sliver in downloads { sliver.size == width }
+    invariant done == 0 or has_downloaded(count, width)
+    invariant done == 0
+      or (last PlainStream.write(share) returned _ and share.bytes.size == mended.bytes.size)
+
     listed = read_part(owner, stripe, ledger)
       else fail Problem.unsound_ledger(library: repair.lost, stripe: stripe)
 
     blocks.narrow(width_of(manifest, stripe))
-    if read_stripe(repair.helpers, edit received, edit blocks, 0, 1, slivers) is some(helper) {
+    if read_stripe(repair.helpers, edit downloads, edit blocks, 0, 1, slivers) is some(helper) {
       fail Problem.short_patch_sliver(helper: helper, stripe: stripe)
     }
 
     rebuild_stripe(edit blocks, weights, sources)
     row = blocks.span(count, count)
     if Fingerprint.of(row) != listed { fail Problem.wrong_patch_sliver(stripe: stripe) }
+    proof payload_adds_up(downloads, width + blocks.width)
     mended.write(row, bytes => sink(offset_of(manifest.code, stripe), bytes))
   }
 }
 
+// How many bytes these stripes have in a sliver. In a share, they have `helpers` times as many.
+spec fn total_width(manifest: Manifest, stripes: [Int]) -> Int {
+  block_size = manifest.code.block_size
+  stripes.sum(stripe => min(manifest.sliver_size() - stripe * block_size, block_size))
+}
+
+// Each helper's sliver has given `width` bytes.
+spec fn has_downloaded(helpers: Int, width: Int) -> Bool {
+  last read_stripe(_, slivers) returned none
+    and payload(slivers) == helpers * width
+    and every sliver in slivers { sliver.size == width }
+}
+
 fn check_stripes(manifest: Manifest, stripes: [Int]) fails Problem {
+  claim succeeds == every at, stripe in stripes {
+    0 <= stripe < manifest.stripe_count() and (at == 0 or stripes[at - 1] < stripe)
+  }
+
   var previous = -1
-  for stripe in stripes {
+  for at, stripe in stripes {
+    invariant previous == if at == 0 { -1 } else { stripes[at - 1] }
+
     if not (0 <= stripe < manifest.stripe_count()) { fail :no_such_stripe(stripe) }
     if stripe == previous { fail :repeated_stripe(stripe) }
     if stripe < previous { fail :stripe_out_of_order(stripe) }
