@@ -1,6 +1,7 @@
 #!/bin/sh
-# Proves and runs README.md's example as a project of its own. An importer's `stet prove` goes over
-# this package's proofs again, without those saved in proofs/found, so none may need a long search.
+# Proves and runs README.md's examples in a project of their own. An importer's `stet prove` goes
+# over this package's proofs again, without those saved in proofs/found, so none may need a long
+# search.
 set -eu
 
 package=$PWD
@@ -10,7 +11,15 @@ cd "$project"
 
 stet new . tool empty
 rm -f src/*.tests
-sed -n '/^```stet$/,/^```$/p' "$package/README.md" | sed '/^```/d' > src/main.stet
 stet add "$package" consortium/regenerating
-stet prove
-test "$(stet run src/main.stet)" = "Lots of copies keep stuff safe, but they needn't be whole copies."
+
+# Takes an example's number, and what it has to print.
+try_example() {
+  awk -v wanted="$1" '/^```/ { inside = /stet/ && ++seen == wanted; next } inside' \
+    "$package/README.md" > src/main.stet
+  stet prove
+  test "$(stet run src/main.stet)" = "$2"
+}
+
+try_example 1 "Lots of copies keep stuff safe, but they needn't be whole copies."
+try_example 2 "Mended 12 bytes at offset 24."
