@@ -99,11 +99,11 @@ pub fn patch<E>(
   sources = first_blocks(count)
   var downloads = List.filled(count, Stream.new()), mended = PlainStream.new()
   var blocks = Blocks.new(2 * count, width_of(manifest, first))
+  spec var width = 0
   for done, stripe in stripes {
-    spec width = total_width(manifest, stripes[..done])
-
+    invariant width == total_width(manifest, stripes[..done])
     invariant blocks.count == 2 * count and mended.bytes.size == count * width
-    invariant downloads.size == count and every sliver in downloads { sliver.size == width }
+    invariant downloads.size == count and are_as_long(downloads, width)
     invariant done == 0 or has_downloaded(count, width)
     invariant done == 0
       or (last PlainStream.write(share) returned _ and share.bytes.size == mended.bytes.size)
@@ -112,15 +112,17 @@ pub fn patch<E>(
       else fail Problem.unsound_ledger(library: repair.lost, stripe: stripe)
 
     blocks.narrow(width_of(manifest, stripe))
+    spec earlier = downloads
     if read_stripe(repair.helpers, edit downloads, edit blocks, 0, 1, slivers) is some(helper) {
       fail Problem.short_patch_sliver(helper: helper, stripe: stripe)
     }
 
+    proof downloads_grow(earlier, downloads, blocks, width)
     rebuild_stripe(edit blocks, weights, sources)
     row = blocks.span(count, count)
     if Fingerprint.of(row) != listed { fail Problem.wrong_patch_sliver(stripe: stripe) }
-    proof payload_adds_up(downloads, width + blocks.width)
     mended.write(row, bytes => sink(offset_of(manifest.code, stripe), bytes))
+    spec width += blocks.width
   }
 }
 
@@ -134,7 +136,12 @@ spec fn total_width(manifest: Manifest, stripes: [Int]) -> Int {
 spec fn has_downloaded(helpers: Int, width: Int) -> Bool {
   last read_stripe(_, slivers) returned none
     and payload(slivers) == helpers * width
-    and every sliver in slivers { sliver.size == width }
+    and are_as_long(slivers, width)
+}
+
+spec fn are_as_long(slivers: [Stream], size: Int) -> Bool {
+  opaque
+  every sliver in slivers { sliver.size == size }
 }
 
 fn check_stripes(manifest: Manifest, stripes: [Int]) fails Problem {

@@ -13,7 +13,7 @@ pub module
 
 part encoding, restoring, planning, repairing, auditing, salvaging, patching
 part proofs/encoding, proofs/repairing, proofs/solving, proofs/restoring
-part proofs/auditing, proofs/salvaging
+part proofs/auditing, proofs/salvaging, proofs/patching
 
 import ./src/blocks { Blocks, Width, combined }
 import ./src/code as codes { column_blocks, position, weights_of }
@@ -44,6 +44,7 @@ fn stripe_width(manifest: Manifest, done: Int) -> Width {
 // How wide the blocks are in a stripe, by its number.
 fn width_of(manifest: Manifest, stripe: Int) -> Width {
   require 0 <= stripe < manifest.stripe_count()
+  claim 0 < result <= manifest.code.block_size
 
   stripe_width(manifest, stripe * manifest.code.block_size)
 }
