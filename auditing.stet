@@ -25,7 +25,6 @@ pub fn make_ledger<E>(
   var share = Stream.new(), ledger = PlainStream.new()
   var blocks = Blocks.new(count, stripe_width(manifest, 0))
   for stripe in 0..manifest.stripe_count() {
-    invariant ledger.bytes.size == ledgers.part_size * stripe
     invariant share.size == count * min(stripe * manifest.code.block_size, manifest.sliver_size())
 
     blocks.narrow(width_of(manifest, stripe))

@@ -150,9 +150,7 @@ fn check_stripes(manifest: Manifest, stripes: [Int]) fails Problem {
   }
 
   var previous = -1
-  for at, stripe in stripes {
-    invariant previous == if at == 0 { -1 } else { stripes[at - 1] }
-
+  for stripe in stripes {
     if not (0 <= stripe < manifest.stripe_count()) { fail :no_such_stripe(stripe) }
     if stripe == previous { fail :repeated_stripe(stripe) }
     if stripe < previous { fail :stripe_out_of_order(stripe) }

@@ -39,7 +39,6 @@ pub fn salvage<E>(
   var chosen = List<Int>(), collection = Stream.new()
   var blocks = Blocks.new(data_blocks + code.needed * code.helpers, stripe_width(manifest, 0))
   for stripe in 0..manifest.stripe_count() {
-    invariant solver.code == code and blocks.count == data_blocks + code.needed * code.helpers
     invariant collection.size == min(stripe * (data_blocks * code.block_size), manifest.size)
     invariant every original: List<u8> {
       if original.size == manifest.size and are_good_copies_true(code, original) {
@@ -155,7 +154,6 @@ fn solve_stripe(manifest: Manifest, stripe: Size, solver: Solver, edit blocks: B
   size =
     min(data_blocks * blocks.width, manifest.size - stripe * manifest.code.block_size * data_blocks)
   proof stripe_has_room(manifest, stripe, blocks.width)
-  prove 0 <= size <= data_blocks * blocks.width <= blocks.count * blocks.width
   prove every original: List<u8> {
     if original.size == manifest.size
         and holds_copies(code, solver.chosen, old blocks, original, stripe) {

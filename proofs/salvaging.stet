@@ -35,7 +35,6 @@ proof fn copy_has_rows(code: Code, library: Int, data: [u8], blocks: Blocks, fir
 
   bytes = blocks.span(first, code.helpers)
   stripes.adds_stripe([], bytes, blocks, first, code.helpers, code.block_size, 0)
-  prove [] + bytes == bytes
 }
 
 proof fn stripe_is_exact(
@@ -61,7 +60,6 @@ proof fn stripe_is_exact(
   (matrices, solved) = (matrices_in(code, data), after.span(0, size))
   copy_has_rows(code, chosen[0], data, before, size)
   stripes.adds_stripe([], solved, after, 0, size, code.block_size, 0)
-  prove [] + solved == solved
   prove every at, matrix_data in matrices { matrices_in(code, solved)[at] == matrix_data } by {
     prove every slot, library in chosen {
       every column in 0..code.helpers {
@@ -72,6 +70,7 @@ proof fn stripe_is_exact(
       copy_has_rows(code, library, data, before, size + slot * code.helpers)
     }
 
+    // So this cross section has the chosen libraries' rows of that matrix, which the solver undoes.
     prove holds_rows(code, chosen, before.section(at), matrix_data)
     unfold is_recovered(code, chosen, before.section(at), after.section(at))
   }
@@ -91,9 +90,4 @@ proof fn stripe_has_room(manifest: Manifest, stripe: Int, width: Int) {
   claim width > 0
     and left > 0
     and min(count * width, left) == min(count * manifest.code.block_size, left)
-
-  prove done < manifest.sliver_size()
-  prove done * count <= (manifest.sliver_size() - 1) * count
-  prove count * width <= count * manifest.code.block_size
-  prove width == manifest.code.block_size or count * width >= left
 }

@@ -90,8 +90,6 @@ pub proof fn share_has_copies(
 
   stripes.stands_alone(collection, code.data_blocks(), code.block_size, stripe)
   stripes.stands_alone(share, code.helpers, code.block_size, stripe)
-  (matrices, rows) = (matrices_in(code, data_in(code, collection, stripe)), rows_in(code, bytes))
-  prove rows.size == matrices.size
   stripes.has_whole_vectors(
     share,
     code.helpers,
@@ -99,8 +97,6 @@ pub proof fn share_has_copies(
     stripe,
     matrices_in(code, collection).size,
   )
-  prove bytes.size == matrices.size * code.helpers
-  prove every at, data in matrices { rows[at] == row_of(code, library, data) }
 }
 
 // A sliver has the one byte w(helper) * M * w(lost) for each matrix.

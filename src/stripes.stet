@@ -46,17 +46,10 @@ pub proof fn stands_alone(bytes: [u8], count: Int, block_size: Int, stripe: Int)
   size = min(bytes.size, count * block_size)
   (first, rest) =
     (stripe_sections(bytes[..size], count), sections(bytes[size..], count, block_size))
-  prove sections(bytes, count, block_size) == first + rest
   prove first.size <= block_size and (first.size == block_size or rest.is_empty())
-  if stripe == 0 {
-    prove sections(bytes[..size], count, block_size) == first
-    return
-  }
+  if stripe == 0 { return }
 
   stands_alone(bytes[size..], count, block_size, stripe - 1)
-  prove stripe_of(bytes, count * block_size, stripe)
-    == stripe_of(bytes[size..], count * block_size, stripe - 1)
-  prove stripe_of(first + rest, block_size, stripe) == stripe_of(rest, block_size, stripe - 1)
 }
 
 // If a stream needs no padding, nor does any of its stripes.
@@ -72,9 +65,6 @@ pub proof fn has_whole_vectors(
   require count > 0, block_size > 0, stripe >= 0, bytes.size == vectors * count
 
   claim stripe_of(bytes, count * block_size, stripe).size == min(left, block_size) * count
-
-  prove min(stripe * (count * block_size), bytes.size) == min(stripe * block_size, vectors) * count
-  prove min(left * count, count * block_size) == min(left, block_size) * count
 }
 
 proof fn appends(bytes: [u8], stripe: [u8], count: Int, block_size: Int, stripes: Int) {
