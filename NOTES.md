@@ -23,9 +23,8 @@
 - An empty collection has empty shares and slivers.
 - Nothing is read past a share's, a sliver's or a ledger's expected size, so extra bytes after it are ignored.
 - A bad sliver fails the rebuild, but the newcomer can't tell whose it was. A helper whose own share is damaged finds that out itself.
-- A library's stripe is *damaged* if some of its bytes are missing, or its part of the ledger is sound and shows a change. Otherwise it's *unchecked* if that part is damaged, missing, or was made for another library, stripe or manifest. Otherwise it's *good*.
 - An audit's answer about the whole share comes from the manifest alone, whatever state the ledger is in.
-- Salvage takes each stripe from the first `needed` listed libraries at which it's good, and reads neither share nor ledger of later ones for that stripe. Before it fails at a stripe it tries every listed library, so all the bad copies are reported.
+- Once salvage has `needed` good copies of a stripe, it reads neither share nor ledger of later libraries for that stripe. Before it fails at a stripe it tries every listed library, so all the bad copies are reported.
 - A patch looks at its own ledger before it reads a stripe's slivers, so if both are at fault, it names the ledger.
 - A patch's list of stripes has to rise. It's refused for its first entry that's unknown, the same as the one before, or lower. An empty list reads and writes nothing, but a bad library number is still refused.
 - A block is from 1 byte to 16 MiB. Its size is part of the format, and is kept in the manifest.

@@ -225,7 +225,7 @@ The claims are at the top of each call, and src/format.stet defines a share and 
 Where the proofs stop:
 - "Read" and "written" mean the bytes that src/stream.stet notes as they pass. It's only tested that those are just the bytes that your source gave and your sink got, for the right library and offset, that a stream ends only when its source returns 0, and that a failure of your source or sink stops the call.
 - They don't say that a call gets to the end of good input without refusing it or panicking. That's only tested, on every set of libraries in every code of up to 7, random codes of up to 12, and each library of a code of 256. Salvage is tested on every set in every code of up to 6, and it and patches on random codes and the largest ones.
-- It's only tested that a copy and its part of the ledger are read from the right offsets, that a patch's stripe is written at the right one, and that a patch's arithmetic gives the stripe that its ledger expects.
+- It's only tested that a seal covers the manifest, the library and the stripe's number, that `make_ledger` writes each stripe's part, that a copy and its part of the ledger are read from the right offsets, that a patch's stripe is written at the right one, and that a patch's arithmetic gives the stripe that its ledger expects.
 - That a stripe with the right checksums has the right bytes is very likely, but can't be proved.
 - The claims use the package's own multiplication. That its modulus is 0x11d is only tested.
 

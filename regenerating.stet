@@ -6,7 +6,7 @@
 //   at the end. It's told their offset, but a stream is read once and in order, so a pipe will do.
 // - The calls that read a ledger may skip forward in it or in a share, even past its end, but never
 //   go back. If such a source returns 0, only that stripe is lost.
-// - A sink appends bytes to a stream.
+// - A sink appends bytes to a stream. Only `patch`'s writes in place, at an offset that it's given.
 // If either fails, the call stops with that failure.
 
 pub module
