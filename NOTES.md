@@ -1,7 +1,7 @@
 # Notes
 
 ## Open questions
-- What if a caller keeps a ledger whose making failed? A share is read once, so its damage only shows at the end, after parts that vouch for the damaged stripes have been written. Rule 11 can't hold for such a ledger, so it has to be thrown away, like the output of a failed `rebuild`. To make one easy to spot, its last part is never written. Ruling it out would take a second pass over the share, which a pipe can't give.
+- Should a fetch work at libraries that have no ledgers yet? Today it doesn't. The manifest can only check a whole share, so without a ledger a fetch would have to pass off unchecked bytes (against rules 6 and 13) or read whole shares (against rule 14). So such a copy is passed over as unchecked, as in a salvage. A collection that's already stored needs `make_ledger` run once at each library, which changes no share or manifest.
 
 ## Rules that must always hold
 1. Any set of the required number of shares restores the collection exactly.
@@ -14,8 +14,10 @@
 8. A manifest that `encode` made, saved and read back unchanged, is always accepted.
 9. No code that's accepted makes a call ask for a buffer of more than 1 GiB.
 10. Salvage restores the collection exactly whenever each stripe is good at `needed` of the listed libraries.
-11. Salvage and patch never write a wrong byte to the collection or share, even when they go on to fail, and a healthy stripe is never called damaged.
+11. Salvage, fetch and patch never write a wrong byte, even when they go on to fail, and a healthy stripe is never called damaged. This relies on callers throwing away a ledger whose making failed.
 12. A patch's slivers add up to exactly the size of the stripes that it mends.
+13. A fetched range is exactly the bytes that were encoded at those offsets.
+14. How much a fetch reads depends on the range and the code, and doesn't grow with the rest of the collection.
 
 ## Other rules
 - A helper's cost is one whole number, given by the caller. Helpers that cost the same are chosen by lower library number. A cost may be zero or negative, and the lost library's cost is ignored.
@@ -24,7 +26,9 @@
 - Nothing is read past a share's, a sliver's or a ledger's expected size, so extra bytes after it are ignored.
 - A bad sliver fails the rebuild, but the newcomer can't tell whose it was. A helper whose own share is damaged finds that out itself.
 - An audit's answer about the whole share comes from the manifest alone, whatever state the ledger is in.
-- Once salvage has `needed` good copies of a stripe, it reads neither share nor ledger of later libraries for that stripe. Before it fails at a stripe it tries every listed library, so all the bad copies are reported.
+- Once a salvage or a fetch has `needed` good copies of a stripe, it reads neither share nor ledger of later libraries for that stripe. Before it fails at a stripe it tries every listed library, so all the bad copies are reported.
+- A fetch works in whole stripes. It needs `needed` good copies of each stripe that holds some of the range, even if the damage is outside the range or fewer libraries hold those bytes as they are.
+- A fetch checks its list of libraries before its range, so if both are bad, it names the list.
 - A patch looks at its own ledger before it reads a stripe's slivers, so if both are at fault, it names the ledger.
 - A patch's list of stripes has to rise. It's refused for its first entry that's unknown, the same as the one before, or lower. An empty list reads and writes nothing, but a bad library number is still refused.
 - A block is from 1 byte to 16 MiB. Its size is part of the format, and is kept in the manifest.
