@@ -11,7 +11,7 @@
 
 pub module
 
-part encoding, restoring, planning, repairing, auditing, salvaging, patching
+part encoding, restoring, planning, repairing, auditing, salvaging, patching, fetching
 part proofs/encoding, proofs/repairing, proofs/solving, proofs/restoring
 part proofs/auditing, proofs/salvaging, proofs/patching
 

@@ -20,6 +20,7 @@ pub type Problem =
   | unsound_ledger(library: Int, stripe: Int)
   | short_patch_sliver(helper: Int, stripe: Int)
   | wrong_patch_sliver(stripe: Int)
+  | no_such_range(offset: Int, length: Int, size: Int)
 
 pub Problem is Shown {
   fn text(self) -> Text {
@@ -49,6 +50,8 @@ pub Problem is Shown {
         "library {helper}'s sliver ends early, at stripe {stripe}"
       :wrong_patch_sliver(stripe) =>
         "the rebuilt stripe {stripe} doesn't match the ledger, so a sliver is wrong"
+      :no_such_range(offset, length, size) =>
+        "a collection of size {size} has no range of length {length} at offset {offset}"
     }
   }
 }

@@ -111,6 +111,23 @@ pub fn Archive.salvage(edit self, libraries: [Int]) -> List<u8> {
   @written
 }
 
+pub fn Archive.fetch(edit self, libraries: [Int], offset: Int, length: Int) -> List<u8> {
+  @rewind()
+  (@written, @passed_over) = ([], [])
+  regenerating.fetch(
+    @manifest,
+    libraries,
+    offset,
+    length,
+    (library, at, edit into) => @shares[library].read(at, edit into),
+    (library, at, edit into) => @ledgers[library].read(at, edit into),
+    (library, stripe, flaw) => @passed_over.push((library, stripe, flaw)),
+    bytes => @written.extend(bytes),
+  )
+
+  @written
+}
+
 pub fn Archive.patch_sliver(edit self, helper: Int, lost: Int, stripes: [Int]) -> List<u8> {
   @rewind()
   @written.clear()
