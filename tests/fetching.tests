@@ -1,6 +1,7 @@
-import regenerating { Code, Problem }
-import ./memory { Consortium, noise, subsets }
-import ./rot { Archive, sample }
+import random
+import regenerating { Code, Flaw, Problem }
+import ./memory { Consortium, noise, shuffled, subsets }
+import ./rot { Archive, any_archive, sample }
 
 const everyone: List<Int> = [0, 1, 2, 3, 4, 5]
 
@@ -129,6 +130,100 @@ test "a fetch reads the same however much of the collection follows" {
   for library in everyone {
     for (a, b) in [(small.shares, large.shares), (small.ledgers, large.ledgers)] {
       expect a[library].asked == b[library].asked and a[library].position == b[library].position
+    }
+  }
+}
+
+test "a later library is only asked for the stripe that's damaged at an earlier one" {
+  var archive = sample()
+  archive.shares[1].bytes[2048] ^= 1
+  expect archive.fetch([5, 1, 3, 0, 2], 4000, 3000) == pattern(4000, 3000)
+  expect archive.passed_over == [(1, 2, :damaged)]
+  expect archive.shares[0].asked.first() == 2048 and archive.shares[0].position == 3072
+  expect not archive.was_read(2)
+}
+
+test "damage in other stripes doesn't matter" {
+  var archive = sample()
+  for edit share in archive.shares {
+    share.bytes[1023] ^= 1
+    share.bytes.truncate(2048)
+  }
+
+  expect archive.fetch([0, 1, 2], 2304, 2304) == pattern(2304, 2304)
+  expect archive.passed_over == []
+}
+
+test "a stripe with too few good copies is named, and the range before it is written" {
+  var archive = sample()
+  archive.shares[0].bytes[2048] ^= 1
+  expect archive.fetch([0, 1, 2], 4000, 3000) fails Problem.too_few_copies(
+    stripe: 2,
+    good: 2,
+    needed: 3,
+  )
+  expect archive.written == pattern(4000, 608)
+}
+
+test "libraries have to make their ledgers before a fetch believes them" {
+  var archive = sample()
+  for edit ledger in archive.ledgers { ledger.bytes.clear() }
+  expect archive.fetch([0, 1, 2], 2500, 4) fails Problem.too_few_copies(
+    stripe: 1,
+    good: 0,
+    needed: 3,
+  )
+  expect archive.written == []
+  expect archive.passed_over == [(0, 1, :unchecked), (1, 1, :unchecked), (2, 1, :unchecked)]
+
+  for library in 0..3 {
+    archive.ledgers[library].bytes = archive.make_ledger(library)
+  }
+
+  expect archive.fetch([0, 1, 2], 2500, 4) == [241, 242, 243, 244]
+}
+
+test "a fetch reads, reports and writes what it should, whatever has rotted" (seed: u32) {
+  var rng = random.new(seed)
+  var archive = any_archive(edit rng)
+  (code, collection) = (archive.manifest.code, archive.original.collection)
+  libraries = shuffled(edit rng, code.libraries).first_items(rng.between(code.needed, 12))
+  offset = rng.between(0, collection.size)
+  length = rng.between(0, collection.size - offset)
+
+  // This goes a byte at a time, and looks for copies whenever it comes to a new stripe.
+  var tried = List<(Int, Int)>(), passed_over = List<(Int, Int, Flaw)>()
+  var problem: Problem? = none, fetched = List<u8>()
+  for at in offset..offset + length {
+    stripe = at / (code.data_blocks() * code.block_size)
+    if tried.last()?.1 != stripe {
+      var good = 0
+      for library in libraries {
+        if good == code.needed { break }
+        tried.push((library, stripe))
+        match archive.plain_flaw(library, stripe) {
+          some(flaw) => passed_over.push((library, stripe, flaw))
+          none => good += 1
+        }
+      }
+
+      if good < code.needed {
+        problem = :too_few_copies(stripe: stripe, good: good, needed: code.needed)
+        break
+      }
+    }
+
+    fetched.push(collection[at])
+  }
+
+  var found: Problem? = none
+  _ = archive.fetch(libraries, offset, length) catch e { found = e }
+  expect found == problem
+  expect archive.written == fetched
+  expect archive.passed_over == passed_over
+  for library in 0..code.libraries {
+    for stripe in 0..archive.manifest.stripe_count() {
+      expect archive.was_read_at(library, stripe) == tried.has((library, stripe))
     }
   }
 }

@@ -158,6 +158,22 @@ test "an older edition's share is passed over, with its older ledger or its newe
   expect archive.written == []
   expect archive.salvage([0, 1]) == page("new text")
   expect archive.passed_over == [(0, 0, flaw)]
+
+  expect archive.fetch([0], 0, 3) fails Problem.too_few_copies(stripe: 0, good: 0, needed: 1)
+  expect archive.written == []
+  expect archive.fetch([0, 1], 0, 3) == "new"
+  expect archive.passed_over == [(0, 0, flaw)]
+}
+
+test "a fetch passes over shares that are swapped, with or without their ledgers" {
+  collection = page("one") + page("two") + page("six")
+  var archive = Archive.new(Consortium.new(Code.new(4, 2, 2), collection))
+  flaw = each(Flaw.unchecked, Flaw.damaged)
+  archive.shares.swap(0, 1)
+  if flaw is :unchecked { archive.ledgers.swap(0, 1) }
+
+  expect archive.fetch([0, 1, 2, 3], 7, 3) == "two"
+  expect archive.passed_over == [(0, 0, flaw), (1, 0, flaw)]
 }
 
 test "a ledger only vouches for its own current stripes, whatever the pages hold" (seed: u32) {
