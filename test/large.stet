@@ -59,7 +59,8 @@ fn round_trip(code: Code, size: Size) {
   survive_rot(manifest, collection, edit shares)
 }
 
-// Damages the first and last stripes of the last share, and then salvages around it and patches it.
+// Damages the first and last stripes of the last share, and then salvages and fetches around it,
+// and patches it.
 fn survive_rot(manifest: Manifest, collection: [u8], edit shares: [List<u8>]) {
   var ledgers = List.filled(shares.size, List<u8>())
   for library, edit ledger in ledgers {
@@ -98,6 +99,19 @@ fn survive_rot(manifest: Manifest, collection: [u8], edit shares: [List<u8>]) {
     bytes => salvaged.extend(bytes),
   )
   if salvaged != collection { fail Mismatch { what: "the salvaged collection" } }
+
+  var fetched = List<u8>()
+  regenerating.fetch(
+    manifest,
+    List.filled_by(shares.size, at => lost - at),
+    1,
+    collection.size - 2,
+    (library, at, edit into) => read_at(shares[library], at, edit into),
+    (library, at, edit into) => read_at(ledgers[library], at, edit into),
+    (_, _, _) => {},
+    bytes => fetched.extend(bytes),
+  )
+  if fetched != collection[1..collection.size - 1] { fail Mismatch { what: "the fetched range" } }
 
   repair = regenerating.plan_repair(manifest, lost, List.filled_by(shares.size, at => some(-at)))
   var slivers = List.filled(shares.size, List<u8>())

@@ -134,3 +134,21 @@ test "neither side of a patch allocates anything for a stripe" {
     })
   })
 }
+
+test "a fetch allocates nothing for a stripe that has the same libraries as the one before" {
+  expect_same_memory(consortium => {
+    ledgers = Archive.new(consortium).original_ledgers
+    sim.bytes_allocated(() => {
+      regenerating.fetch(
+        consortium.manifest,
+        [0, 4],
+        1,
+        consortium.collection.size - 2,
+        (library, at, edit into) => read_at(consortium.shares[library], at, edit into),
+        (library, at, edit into) => read_at(ledgers[library], at, edit into),
+        (_, _, _) => {},
+        _ => {},
+      )
+    })
+  })
+}

@@ -18,6 +18,7 @@ type Call =
   | salvage(Input)
   | make_patch_sliver(Input)
   | patch(Input)
+  | fetch(Input)
 
 type Input = blocks | ledger
 
@@ -35,6 +36,8 @@ const calls: List<Call> = [
   :make_patch_sliver(:ledger),
   :patch(:blocks),
   :patch(:ledger),
+  :fetch(:blocks),
+  :fetch(:ledger),
 ]
 
 type Quirk =
@@ -173,6 +176,26 @@ fn run(call: Call, quirk: Quirk, room: Int = Int.max_value()) -> List<u8> {
       (at, edit into) => read_oddly(only_if(odd is :ledger, quirk), ledgers[4], at, edit into),
       (_, bytes) => append(edit out, bytes, room),
     )
+    :fetch(odd) => regenerating.fetch(
+      consortium.manifest,
+      [3, 4],
+      1,
+      35,
+      (library, at, edit into) => read_oddly(
+        only_if(odd is :blocks, quirk),
+        consortium.shares[library],
+        at,
+        edit into,
+      ),
+      (library, at, edit into) => read_oddly(
+        only_if(odd is :ledger, quirk),
+        ledgers[library],
+        at,
+        edit into,
+      ),
+      (_, _, _) => {},
+      bytes => append(edit out, bytes, room),
+    )
   }
 
   expect is_intact
@@ -217,6 +240,8 @@ test "a source's failure at any byte stops every call" {
     (Call.make_patch_sliver(:ledger), 60),
     (Call.patch(:blocks), 8),
     (Call.patch(:ledger), 60),
+    (Call.fetch(:blocks), 24),
+    (Call.fetch(:ledger), 60),
   )
   for from in 0..size { expect run(call, :breaks(from)) fails Unreadable {} }
 }
@@ -237,6 +262,20 @@ test "a salvage stops if its report fails" {
   expect regenerating.salvage(
     consortium.manifest,
     [3, 4],
+    (library, at, edit into) => read_at(consortium.shares[library], at, edit into),
+    (_, _, edit _) => 0,
+    (_, _, _) => fail DiskFull {},
+    _ => {},
+  ) fails DiskFull {}
+}
+
+test "a fetch stops if its report fails" {
+  consortium = Consortium.new(Code.new(5, 2, 3, block_size: 3), noise(37))
+  expect regenerating.fetch(
+    consortium.manifest,
+    [3, 4],
+    1,
+    35,
     (library, at, edit into) => read_at(consortium.shares[library], at, edit into),
     (_, _, edit _) => 0,
     (_, _, _) => fail DiskFull {},
