@@ -17,6 +17,43 @@ pub fn fetch<E>(
   report: fn(Int, Int, Flaw) fails E,
   sink: fn([u8]) fails E,
 ) fails E | Problem {
+  spec whole = manifest.code.data_blocks() * manifest.code.block_size
+  spec is_allowed = manifest.code.are_libraries(libraries)
+    and libraries.size >= manifest.code.needed
+    and 0 <= offset <= offset + length <= manifest.size
+
+  // If each copy that a ledger vouched for is true to a collection, then all that it ever writes is
+  // the start of that collection's range.
+  claim before PlainStream.write(written, bytes, _) {
+    count = written.bytes.size + bytes.size
+    is_allowed and 0 < count <= length and every original: List<u8> {
+      if original.size == manifest.size and are_good_copies_true(manifest.code, original) {
+        written.bytes + bytes == original[offset..offset + count]
+      }
+    }
+  } except [share, ledger, report, sink]
+
+  // It only succeeds once it has written the whole range.
+  claim if succeeds { is_allowed }
+  claim if succeeds and length > 0 {
+    last PlainStream.write(written) returned _ and written.bytes.size == length
+  } except [share, ledger, report, sink]
+
+  // It only reads a listed library's copy of a stripe that holds some of the range.
+  claim before read_copy(_, owner, stripe) {
+    is_allowed
+      and libraries.has(owner.library)
+      and max(offset, stripe * whole) < min(offset + length, (stripe + 1) * whole)
+  } except [share, ledger, report, sink]
+
+  // It reads each such copy at most once, and never goes back to an earlier stripe.
+  claim before read_copy(_, owner, stripe, into) {
+    into.size <= manifest.code.helpers * manifest.code.block_size
+      and every read_copy(_, other, earlier) returned _ {
+        earlier < stripe or (earlier == stripe and other.library != owner.library)
+      }
+  } except [share, ledger, report, sink]
+
   code = manifest.code
   check_libraries(code, libraries)
   check_range(manifest, offset, length)
@@ -25,13 +62,24 @@ pub fn fetch<E>(
   data_blocks = code.data_blocks()
   stripe_size = data_blocks * code.block_size
   end = offset + length
-  (first, last) = (offset / stripe_size, (end - 1) / stripe_size)
+  (first_stripe, last_stripe) = (offset / stripe_size, (end - 1) / stripe_size)
 
   manifest_check = manifests.check_of(manifest)
   var solver = Solver.new(code, libraries[..code.needed])
   var chosen = List<Int>(), fetched = PlainStream.new()
-  var blocks = Blocks.new(data_blocks + code.needed * code.helpers, width_of(manifest, first))
-  for stripe in first..last + 1 {
+  var blocks =
+    Blocks.new(data_blocks + code.needed * code.helpers, width_of(manifest, first_stripe))
+  for stripe in first_stripe..last_stripe + 1 {
+    invariant fetched.bytes.size == min(max(stripe * stripe_size, offset), end) - offset
+    invariant stripe == first_stripe
+      or (last PlainStream.write(written) returned _ and written.bytes.size == fetched.bytes.size)
+    invariant every read_copy(_, _, earlier) returned _ { earlier < stripe }
+    invariant every original: List<u8> {
+      if original.size == manifest.size and are_good_copies_true(code, original) {
+        fetched.bytes == original[offset..offset + fetched.bytes.size]
+      }
+    }
+
     blocks.narrow(width_of(manifest, stripe))
     gather(code, manifest_check, libraries, stripe, edit chosen, edit blocks, share, ledger, report)
     if chosen.size < code.needed {
@@ -48,6 +96,8 @@ pub fn fetch<E>(
 }
 
 fn check_range(manifest: Manifest, offset: Int, length: Int) fails Problem {
+  claim succeeds == (0 <= offset <= offset + length <= manifest.size)
+
   // The sum of the offset and the length could overflow.
   if offset < 0 or length < 0 or length > manifest.size - offset {
     fail :no_such_range(offset: offset, length: length, size: manifest.size)

@@ -99,6 +99,8 @@ fn gather<E>(
     }
   }
 
+  claim every read_copy(_, _, number) returned _ { number == stripe } except [share, ledger, report]
+
   // It only comes up short after trying every library, and it takes each copy that's good.
   claim if succeeds and chosen.size < code.needed {
     every library in libraries { chosen.has(library) or was_flawed(library, stripe) }
@@ -111,6 +113,10 @@ fn gather<E>(
     invariant every earlier in chosen { libraries[..tried].has(earlier) }
     invariant every earlier in libraries[..tried] {
       chosen.has(earlier) or was_flawed(earlier, stripe)
+    }
+
+    invariant every read_copy(_, owner, number) returned _ {
+      number == stripe and libraries[..tried].has(owner.library)
     }
 
     invariant every original: List<u8> {
