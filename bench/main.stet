@@ -1,5 +1,5 @@
 // Times each call on a collection in memory. Speeds are in bytes of the collection for encoding,
-// restoring and salvaging, and otherwise in bytes of a share.
+// restoring, salvaging and fetching, and otherwise in bytes of a share.
 import random
 import regenerating { Code, Manifest }
 
@@ -144,4 +144,17 @@ fn report_ledgers(manifest: Manifest, shares: [List<u8>]) {
       )
     })
   }
+
+  report("fetch, last shares", manifest.size, () => {
+    regenerating.fetch(
+      manifest,
+      List.filled_by(shares.size, at => last - at),
+      0,
+      manifest.size,
+      (library, at, edit into) => read_at(shares[library], at, edit into),
+      (library, at, edit into) => read_at(ledgers[library], at, edit into),
+      (_, _, _) => {},
+      _ => {},
+    )
+  })
 }
