@@ -152,12 +152,67 @@ fn main() {
 }
 ```
 
-- **If `make_ledger` fails, throw away what it wrote.** It only finds damage at the end of the share, so the parts before then may vouch for damaged stripes, and a salvage would believe them. With files, `io.save_with` does that for you. Such a ledger never has its last part.
+- **If `make_ledger` fails, throw away what it wrote.** It only finds damage at the end of the share, so the parts before then may vouch for damaged stripes, and a salvage or a fetch would believe them. With files, `io.save_with` does that for you. Such a ledger never has its last part.
 - **`salvage` restores a collection from shares that have rotted.** It takes the manifest, the libraries in order of preference, a source for their shares and one for their ledgers, `report(library, stripe, flaw)` and a sink. Each stripe comes from the first `needed` libraries at which it's good, and each copy that's passed over is reported. At a stripe with too few, it fails with `too_few_copies`, having written all before it.
 - **What `salvage` and `patch` wrote is right even if they fail,** since they check each stripe first.
-- **Their sources have to heed the offset.** `audit`, `salvage` and both sides of a patch may skip forward in a share or a ledger, even past its end, but never go back. Return 0 past the end. Return 0 for a bad sector too, which loses only that stripe, where a failure would stop the call. Slivers are read in order, with no skips.
+- **Their sources have to heed the offset.** `audit`, `salvage`, `fetch` and both sides of a patch may skip forward in a share or a ledger, even past its end, but never go back. Return 0 past the end. Return 0 for a bad sector too, which loses only that stripe, where a failure would stop the call. Slivers are read in order, with no skips.
 - **A patch names the stripe at which it stops.** A helper fails with `damaged_stripe` if its share is at fault, and `unsound_ledger` if its ledger is. Plan again without it, and keep the other slivers. `patch` fails with `unsound_ledger`, `wrong_patch_sliver` or `short_patch_sliver`. Both sides need the same list of stripes, in rising order.
 - **An unchecked stripe can't be patched,** since nothing could confirm it. Patch the damaged ones. If the share then matches, make its ledger again, and otherwise rebuild the whole share first.
+
+## Fetching a range
+`fetch` hands over one item without restoring the rest. Give it the libraries in order of preference, the offset of the item's first byte, counting from 0, and its length:
+
+```stet
+import consortium/regenerating { Code }
+
+fn read_at(bytes: [u8], at: Int, edit into: [u8]) -> Int {
+  if at >= bytes.size { return 0 }
+  count = min(into.size, bytes.size - at)
+  into[..count].copy_from(bytes[at..at + count])
+  count
+}
+
+fn main() {
+  collection = "Lots of copies keep stuff safe, but they needn't be whole copies."
+  var shares = List.filled(5, List<u8>()), ledgers = List.filled(5, List<u8>())
+  manifest = regenerating.encode(
+    Code.new(libraries: 5, needed: 2, helpers: 3, block_size: 4),
+    (at, edit into) => read_at(collection, at, edit into),
+    (library, bytes) => shares[library].extend(bytes),
+  )
+
+  for library, share in shares {
+    var ledger = List<u8>()
+    regenerating.make_ledger(
+      manifest,
+      library,
+      (at, edit into) => read_at(share, at, edit into),
+      bytes => ledger.extend(bytes),
+    )
+    ledgers[library] = ledger
+  }
+
+  // Library 0 is only asked for a stripe that isn't good at 4 or 1.
+  var item = List<u8>()
+  regenerating.fetch(
+    manifest,
+    [4, 1, 0],
+    offset: 15,
+    length: 15,
+    (library, at, edit into) => read_at(shares[library], at, edit into),
+    (library, at, edit into) => read_at(ledgers[library], at, edit into),
+    (library, stripe, flaw) => Log.line("stripe {stripe} is {flaw} at library {library}"),
+    bytes => item.extend(bytes),
+  )
+
+  Console.print(item.utf8_lossy())
+}
+```
+
+- **It needs the libraries' ledgers,** since the manifest can only check a whole share. If a stored collection has none, run `make_ledger` once at each library. Until then its copies are unchecked, and aren't used.
+- **It reads only the stripes that hold some of the range,** and their parts of the ledgers, so its sources have to heed the offset. With (6, 3, 4) and the default blocks, 2 MB from the middle of 1 GB took 3.6 MB of reading.
+- **It takes each stripe as `salvage` does,** from the first `needed` libraries at which it's good, and reports each copy that it passes over. At a stripe with too few, it fails with `too_few_copies`. What it wrote by then is the right start of the range.
+- **It refuses before it reads or writes.** A list of libraries is refused as by `restore`. A negative offset or length, or a range that ends past the collection's end, fails with `no_such_range`, which has the collection's size. A length of 0 reads and writes nothing, at any offset from 0 to that size.
 
 ## Speed and memory
 Each call has one buffer, of at most `helpers * (2 * needed + 1)` blocks. By default that's about 1 MiB, and up to 25 MB for the largest codes. `Code.new` takes another `block_size`, of up to 16 MiB. It refuses one for which that many blocks are more than 1 GiB, and says the largest that the code allows. A saved code or manifest that's over the limit is refused too. `encode` asks for its whole buffer even if the collection is tiny. The demo used under 15 MB on a file of 4.4 GB.
@@ -172,7 +227,7 @@ These are GB/s on one core of a Xeon with AVX-512, from bench/main.stet on 1 GiB
 | 10, 6, 8 | 2.2 | 2.4 | 5.4 | 3.0 |
 | 20, 10, 15 | 1.2 | 1.5 | 5.0 | 2.0 |
 
-Making a ledger and auditing each run at about three quarters of a sliver's speed. Salvaging is about as fast as restoring. It solves its equations again whenever a stripe comes from other libraries than the one before. If that happens at every stripe, the codes above lose little, but (256, 128, 200) ran at half its speed, and (6, 3, 4) with blocks of 256 at a third.
+Making a ledger and auditing each run at about three quarters of a sliver's speed. Salvaging is about as fast as restoring, and fetching a long range is a little faster. Both solve their equations again whenever a stripe comes from other libraries than the one before. If that happens at every stripe, the codes above lose little, but a salvage of (256, 128, 200) ran at half its speed, and (6, 3, 4) with blocks of 256 at a third.
 
 ## The format
 With k for `needed` and d for `helpers`, the collection is cut into stripes of B = k(k + 1)/2 + k(d − k) blocks. The last stripe has the narrowest blocks that hold what's left, and is padded with zeros. A stripe's blocks fill the first k rows of a symmetric d × d matrix M, each from its diagonal on, and the remaining corner is zero.
@@ -215,6 +270,7 @@ Proved, for every code and every size of collection:
 - **Damage.** `restore`, `make_sliver` and `rebuild` never succeed on a short share or sliver, or unless each share that they read or rebuilt, and the collection that was restored, matches the manifest's checksums.
 - **Ledgers.** A stripe is good by the part that's made for it, and by no other. One with all its bytes is only called damaged by a part that's sealed for its manifest, library and number, and has other checksums. `make_ledger` only writes a ledger's last part once the whole share has matched the manifest.
 - **Salvage.** If the copies that it judged good are the ones that were stored, then all that `salvage` ever writes is the start of the collection, even if it goes on to fail. It only succeeds once it has written the collection's size, with the manifest's checksums. Its search for a stripe's copies only comes up short if every other listed library's copy was judged damaged or unchecked.
+- **Fetch.** If the copies that it judged good are the ones that were stored, then all that `fetch` ever writes is the start of the range, even if it goes on to fail. It only succeeds once it has written the whole range. It asks only for listed libraries' copies of stripes that hold some of the range, in order, and for none twice, so the rest of the collection adds nothing to what it reads. With a bad list or a bad range it never succeeds, and with those or an empty range it asks for no copy and writes nothing.
 - **Patches.** A helper only sends a block after judging a listed stripe good. `patch` only writes bytes that have the checksums which its own ledger gives for a listed stripe. If they succeed, each sliver has the size of those stripes' blocks, and the slivers that were read add up to the bytes written, which is the size of those stripes.
 - **Saved manifests.** A manifest that's saved as JSON reads back as it was. One is only read if its check is the one that its values would be saved with.
 - **Buffers.** No call's buffer of blocks is larger than 1 GiB. `Code.new` accepts exactly the numbers and block sizes that are within the limits above, and every default block size.
@@ -224,16 +280,17 @@ The claims are at the top of each call, and src/format.stet defines a share and 
 
 Where the proofs stop:
 - "Read" and "written" mean the bytes that src/stream.stet notes as they pass. It's only tested that those are just the bytes that your source gave and your sink got, for the right library and offset, that a stream ends only when its source returns 0, and that a failure of your source or sink stops the call.
-- They don't say that a call gets to the end of good input without refusing it or panicking. That's only tested, on every set of libraries in every code of up to 7, random codes of up to 12, and each library of a code of 256. Salvage is tested on every set in every code of up to 6, and it and patches on random codes and the largest ones.
+- They don't say that a call gets to the end of good input without refusing it or panicking. That's only tested, on every set of libraries in every code of up to 7, random codes of up to 12, and each library of a code of 256. Salvage is tested on every set in every code of up to 6, and it, fetches and patches on random codes and the largest ones.
 - It's only tested that a seal covers the manifest, the library and the stripe's number, that `make_ledger` writes each stripe's part, that a copy and its part of the ledger are read from the right offsets, that a patch's stripe is written at the right one, and that a patch's arithmetic gives the stripe that its ledger expects.
 - That a stripe with the right checksums has the right bytes is very likely, but can't be proved.
 - The claims use the package's own multiplication. That its modulus is 0x11d is only tested.
 
 Also only tested:
 - Shares and slivers match a slow version that has no code in common with the package, for each of 256 libraries. The shares of five large codes match fingerprints from a separate program.
-- Memory doesn't grow with the collection. Each call holds one stripe at a time, allocates as much for 500 stripes as for 2, and stays under 32 MiB on a collection of 4.4 GB. A salvage also replaces its equations whenever its libraries change, and is within that limit when they change at every stripe.
+- Memory doesn't grow with the collection. Each call holds one stripe at a time, allocates as much for 500 stripes as for 2, and stays under 32 MiB on a collection of 4.4 GB. A salvage or a fetch also replaces its equations whenever its libraries change, and a salvage is within that limit when they change at every stripe.
 - Ledgers match a plain version of the format, and the example above matches a separate program.
-- With shares, ledgers and slivers that have rotted at random, audits, salvages and patches report, write and fail just as a comparison with the original bytes says they should. They never go back, and salvages and helpers read no stripe that they don't need.
+- With shares, ledgers and slivers that have rotted at random, audits, salvages, fetches and patches report, write and fail just as a comparison with the original bytes says they should. They never go back, and salvages, fetches and helpers read no stripe that they don't need, so a later library is only asked for one that the first `needed` can't give.
+- A fetch that's refused names the right `Problem`, and for a range, the collection's size.
 - A damaged, stale or mislabeled share or sliver is noticed, and the right `Problem` is reported, even if the collection's pages end with checksums of their own.
 - A saved manifest's check is worked out as the format says, and covers every value. A manifest with a part that's missing or changed is refused, and one with any bit flipped is refused or reads back the same.
 

@@ -23,3 +23,4 @@ try_example() {
 
 try_example 1 "Lots of copies keep stuff safe, but they needn't be whole copies."
 try_example 2 "Mended 12 bytes at offset 24."
+try_example 3 "keep stuff safe"
