@@ -265,23 +265,26 @@ Proved, for every code and every size of collection:
 - **Encoding.** If `encode` succeeds, it has written each library's share of the bytes that it read, in the format above. The manifest has their size and checksums.
 - **Exact restore.** If `restore` succeeds on any `needed` shares of a collection, with a manifest of the same code and size, what it has written is that collection.
 - **Identical rebuild.** If `make_sliver` succeeds on a helper's share, it has written the format's sliver. If `rebuild` succeeds on its helpers' slivers, it has written the lost share. Neither this nor exact restore relies on a checksum.
-- **Exact payload.** Each sliver has the manifest's `sliver_size()` bytes, and the ones that `rebuild` reads add up to the size of the lost share. That size leaves room for the whole collection, with less than one matrix of padding.
+- **Exact payload.** Each sliver has the manifest's `sliver_size()` bytes, and the ones that `rebuild` reads add up to the size of the lost share. A collection is padded by less than one byte for each block of a stripe.
 - **Helpers.** `plan_repair` never chooses a dearer helper over an available cheaper one. It lists them cheapest first, and a tie goes to the lower number. It chooses the right number of different, available libraries, and never the lost one. It refuses only a bad library number, a list of costs of the wrong length, or too few available helpers.
-- **Damage.** `restore`, `make_sliver` and `rebuild` never succeed on a short share or sliver, or unless each share that they read or rebuilt, and the collection that was restored, matches the manifest's checksums.
-- **Ledgers.** A stripe is good by the part that's made for it, and by no other. One with all its bytes is only called damaged by a part that's sealed for its manifest, library and number, and has other checksums. `make_ledger` only writes a ledger's last part once the whole share has matched the manifest.
-- **Salvage.** If the copies that it judged good are the ones that were stored, then all that `salvage` ever writes is the start of the collection, even if it goes on to fail. It only succeeds once it has written the collection's size, with the manifest's checksums. Its search for a stripe's copies only comes up short if every other listed library's copy was judged damaged or unchecked.
-- **Fetch.** If the copies that it judged good are the ones that were stored, then all that `fetch` ever writes is the start of the range, even if it goes on to fail. It only succeeds once it has written the whole range. It asks only for listed libraries' copies of stripes that hold some of the range, in order, and for none twice, so the rest of the collection adds nothing to what it reads. With a bad list or a bad range it never succeeds, and with those or an empty range it asks for no copy and writes nothing.
-- **Patches.** A helper only sends a block after judging a listed stripe good. `patch` only writes bytes that have the checksums which its own ledger gives for a listed stripe. If they succeed, each sliver has the size of those stripes' blocks, and the slivers that were read add up to the bytes written, which is the size of those stripes.
+- **Damage.** `restore`, `make_sliver` and `rebuild` never succeed on a short share or sliver. They only succeed if each share that they read or rebuilt, and the collection that was restored, matches the manifest's checksums.
+- **Ledgers.** `make_ledger` only writes a ledger's last part once the whole share has matched the manifest. The rule for judging a complete copy of a stripe calls it good just when its part of the ledger is sound and has its checksums, and damaged only when that part is sound and has others.
+- **Salvage.** If the copies that it judged good are the ones that were stored, `salvage` only ever writes the start of the collection, even if it goes on to fail. It only succeeds once what it wrote has the manifest's size and checksums. That it tries every listed library before it gives up is only tested.
+- **Exact fetch.** If the copies that it judged good are the ones that were stored, `fetch` only ever writes the start of the range, even if it goes on to fail. It only succeeds once it has written the whole range. With a bad list or range, it writes nothing and never succeeds.
+- **What a fetch reads.** The only copies that it checks are the listed libraries' copies of the range's stripes, in order and none twice. With a bad list, or a bad or empty range, it checks none. That it reads nothing else is only tested.
+- **Patches.** A helper only sends a block after judging a listed stripe good. `patch` only writes bytes that have the checksums which it read from its ledger for a listed stripe. If they succeed, each sliver has one block for each listed stripe, and the slivers add up to the bytes written, which is the size of those stripes.
 - **Saved manifests.** A manifest that's saved as JSON reads back as it was. One is only read if its check is the one that its values would be saved with.
 - **Buffers.** No call's buffer of blocks is larger than 1 GiB. `Code.new` accepts exactly the numbers and block sizes that are within the limits above, and every default block size.
-- **The arithmetic.** Bytes follow the laws of a field, the vector loop computes the weighted sum, and the equations for a restore or a repair can always be solved. Solving them never panics, and the arithmetic on a stripe never panics or allocates.
+- **The arithmetic.** Bytes follow the laws of a field, the fast loop gives the same sums as plain arithmetic, and the equations for a restore or a repair can always be solved. Solving them never panics, and the arithmetic on a stripe never panics or allocates.
 
-The claims are at the top of each call, and src/format.stet defines a share and a sliver for them. The lemmas are in proofs/ and src/. Your own project's first `stet prove` goes over many of them again, which takes about 20 seconds.
+The claims are at the top of each call, and src/format.stet defines a share and a sliver for them. The lemmas are in proofs/ and src/. Your own project's first `stet prove` goes over some of them again, which takes up to about 20 seconds. `stet prove deps` proves them all.
 
 Where the proofs stop:
-- "Read" and "written" mean the bytes that src/stream.stet notes as they pass. It's only tested that those are just the bytes that your source gave and your sink got, for the right library and offset, that a stream ends only when its source returns 0, and that a failure of your source or sink stops the call.
-- They don't say that a call gets to the end of good input without refusing it or panicking. That's only tested, on every set of libraries in every code of up to 7, random codes of up to 12, and each library of a code of 256. Salvage is tested on every set in every code of up to 6, and it, fetches and patches on random codes and the largest ones.
-- It's only tested that a seal covers the manifest, the library and the stripe's number, that `make_ledger` writes each stripe's part, that a copy and its part of the ledger are read from the right offsets, that a patch's stripe is written at the right one, and that a patch's arithmetic gives the stripe that its ledger expects.
+- **Telling a good copy from a bad one is only tested,** and salvages, fetches and patches all rely on it. The tests cover what goes into a stripe's checksums and a part's seal, that `make_ledger` writes the right parts, and that a call reads a copy and its part from the right offsets and judges it by the rule above. Nothing that `audit` reports or returns is proved.
+- **A fetch trusts the ledgers alone.** `salvage` ends by checking the whole collection against the manifest, but `fetch` can't. So a fetch can succeed with wrong bytes if a ledger is forged, or was kept after its making failed or was interrupted.
+- "Read" and "written" mean the package's own record of each stream. It's only tested that this is just what your source gave and your sink got, for the right library and offset, that a stream ends only when its source returns 0, and that a failure of your source or sink stops the call.
+- The proofs don't say that a call gets to the end of good input without refusing it or panicking. That's only tested, on every set of libraries in every code of up to 7, random codes of up to 12, and each library of a code of 256. Salvages, fetches and patches are tested on random codes and the largest ones, and salvages also on every set in every code of up to 6.
+- It's only tested that a patch's arithmetic gives the stripe that its ledger expects, and that the stripe is written at the right offset.
 - That a stripe with the right checksums has the right bytes is very likely, but can't be proved.
 - The claims use the package's own multiplication. That its modulus is 0x11d is only tested.
 
