@@ -69,6 +69,31 @@ test "a ledger isn't made from a share that's changed, cut or unreadable" {
   expect unreadable.make_ledger(2) fails Problem.short_share(2)
 }
 
+test "nothing is written for a share that's damaged" {
+  var archive = sample()
+  archive.shares[0].bytes[each(0, 1220, 4447)] ^= 1
+  expect archive.make_ledger(0) fails Problem.damaged_share(0)
+  expect archive.written == []
+}
+
+test "nothing is written for a share that's short" {
+  var archive = sample()
+  archive.shares[0].bytes.truncate(4447)
+  expect archive.make_ledger(0) fails Problem.short_share(0)
+  expect archive.written == []
+}
+
+// A caller that's killed sees no failure, so it throws nothing away.
+test "a fetch and a salvage are exact if a ledger is kept after its making failed" {
+  var archive = sample()
+  archive.shares[0].bytes[1220] ^= 1
+  expect archive.make_ledger(0) fails Problem.damaged_share(0)
+  archive.ledgers[0].bytes = archive.written
+  expect archive.fetch([0, 1, 2, 3, 4, 5], 2500, 4) == [241, 242, 243, 244]
+  expect archive.passed_over == [(0, 1, :unchecked)]
+  expect archive.salvage([0, 1, 2, 3, 4, 5]) == archive.original.collection
+}
+
 test "a share with any byte damaged never gets a whole ledger" {
   consortium = Consortium.new(Code.new(5, 2, 3, block_size: 3), noise(37))
   var share = copy consortium.shares[3], ledger = List<u8>()

@@ -70,15 +70,15 @@ fn Archive.rewind(edit self) {
 
 pub fn Archive.make_ledger(edit self, library: Int) -> List<u8> {
   @rewind()
-  var ledger = List<u8>()
+  @written.clear()
   regenerating.make_ledger(
     @manifest,
     library,
     (at, edit into) => @shares[library].read(at, edit into),
-    bytes => ledger.extend(bytes),
+    bytes => @written.extend(bytes),
   )
 
-  ledger
+  @written
 }
 
 // Returns what was reported, and whether the share matches.
