@@ -10,12 +10,19 @@ pub fn make_ledger<E>(
   source: fn(Int, edit [u8]) -> Int fails E,
   sink: fn([u8]) fails E,
 ) fails E | Problem {
-  // A ledger only gets its last part once the whole share has matched the manifest.
+  // Wherever it stops, it has written nothing unless the whole share has matched the manifest.
+  claim before PlainStream.write(_, _, _) {
+    any matches_share(used, checked, read) returned true {
+      used == manifest and checked == library and read.size == manifest.share_size()
+    }
+  } except [source, sink]
+
+  // The last part is only written if the reading that the parts came from is whole, and matches.
   claim before PlainStream.write(written, part, _) {
     written.bytes.size + part.size < ledgers.part_size * manifest.stripe_count()
-      or any matches_share(used, checked, read) returned true {
-        used == manifest and checked == library and read.size == manifest.share_size()
-      }
+      or (last Stream.fill(read) returned _
+        and read.size == manifest.share_size()
+        and lists_share(manifest, library, read.bytes))
   } except [source, sink]
 
   check_library(manifest.code, library)

@@ -6,7 +6,7 @@ import random
 import regenerating { Code, Problem }
 import xxh
 import ./memory { Consortium, any_consortium, noise, read_at }
-import ./rot { Archive, sample }
+import ./rot { Archive, any_archive, sample }
 
 data Saved { check: [u8; 8] }
 
@@ -105,6 +105,24 @@ test "a share with any byte damaged never gets a whole ledger" {
     bytes => ledger.extend(bytes),
   ) fails Problem.damaged_share(3)
   expect ledger.size == 40
+}
+
+// A sink only appends, so this covers a call that's stopped at any point.
+test "whatever has rotted, a call writes the true ledger or nothing" (seed: u32) {
+  var rng = random.new(seed)
+  var archive = any_archive(edit rng)
+  for library, original in copy archive.original.shares {
+    match archive.shares[library].whole(0, original.size).map(bytes => bytes == original) {
+      some(true) => {
+        expect archive.make_ledger(library) == plain_ledger(archive.original, library)
+        continue
+      }
+      some(false) => expect archive.make_ledger(library) fails Problem.damaged_share(library)
+      none => expect archive.make_ledger(library) fails Problem.short_share(library)
+    }
+
+    expect archive.written == []
+  }
 }
 
 test "a ledger is only made for one of the libraries" {
