@@ -1,7 +1,7 @@
 # Notes
 
 ## Open questions
-- Should a fetch work at libraries that have no ledgers yet? Today it doesn't. The manifest can only check a whole share, so without a ledger a fetch would have to pass off unchecked bytes (against rules 6 and 13) or read whole shares (against rule 14). So such a copy is passed over as unchecked, as in a salvage. A collection that's already stored needs `make_ledger` run once at each library, which changes no share or manifest.
+None.
 
 ## Rules that must always hold
 1. Any set of the required number of shares restores the collection exactly.
@@ -14,10 +14,11 @@
 8. A manifest that `encode` made, saved and read back unchanged, is always accepted.
 9. No code that's accepted makes a call ask for a buffer of more than 1 GiB.
 10. Salvage restores the collection exactly whenever each stripe is good at `needed` of the listed libraries.
-11. Salvage, fetch and patch never write a wrong byte, even when they go on to fail, and a healthy stripe is never called damaged. This relies on callers throwing away a ledger whose making failed.
+11. Salvage, fetch and patch never write a wrong byte, even when they go on to fail, and a healthy stripe is never called damaged. This relies on callers throwing away an unfinished ledger if its share changed while it was being made.
 12. A patch's slivers add up to exactly the size of the stripes that it mends.
 13. A fetched range is exactly the bytes that were encoded at those offsets.
 14. How much a fetch reads depends on the range and the code, and doesn't grow with the rest of the collection.
+15. Wherever the making of a ledger stops, nothing that it wrote vouches for damage that the share had when it began.
 
 ## Other rules
 - A helper's cost is one whole number, given by the caller. Helpers that cost the same are chosen by lower library number. A cost may be zero or negative, and the lost library's cost is ignored.

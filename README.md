@@ -152,7 +152,8 @@ fn main() {
 }
 ```
 
-- **If `make_ledger` fails, throw away what it wrote.** It only finds damage at the end of the share, so the parts before then may vouch for damaged stripes, and a salvage or a fetch would believe them. With files, `io.save_with` does that for you. Such a ledger never has its last part.
+- **`make_ledger` writes nothing for a short or damaged share.** It reads the share once to check it, and again to write the ledger. So wherever it's stopped, nothing that it wrote vouches for damage that the share had when it began, and the stripes that it didn't reach are just unchecked.
+- **Its source has to give the same bytes twice,** each time in order from offset 0. A file that nothing is writing to will do, but a pipe won't, and fails with `short_share`. If the share changes during the call, the call never succeeds with a wrong ledger, or writes the last part of one. That's the limit: the earlier parts may vouch for the changed bytes, and a salvage or a fetch would believe them. So only keep a ledger once its making has succeeded. With files, `io.save_with` does that for you, even in a power cut.
 - **`salvage` restores a collection from shares that have rotted.** It takes the manifest, the libraries in order of preference, a source for their shares and one for their ledgers, `report(library, stripe, flaw)` and a sink. Each stripe comes from the first `needed` libraries at which it's good, and each copy that's passed over is reported. At a stripe with too few, it fails with `too_few_copies`, having written all before it.
 - **What `salvage` and `patch` wrote is right even if they fail,** since they check each stripe first.
 - **Their sources have to heed the offset.** `audit`, `salvage`, `fetch` and both sides of a patch may skip forward in a share or a ledger, even past its end, but never go back. Return 0 past the end. Return 0 for a bad sector too, which loses only that stripe, where a failure would stop the call. Slivers are read in order, with no skips.
@@ -227,7 +228,7 @@ These are GB/s on one core of a Xeon with AVX-512, from bench/main.stet on 1 GiB
 | 10, 6, 8 | 2.2 | 2.4 | 5.4 | 3.0 |
 | 20, 10, 15 | 1.2 | 1.5 | 5.0 | 2.0 |
 
-Making a ledger and auditing each run at about three quarters of a sliver's speed. Salvaging is about as fast as restoring, and fetching a long range is a little faster. Both solve their equations again whenever a stripe comes from other libraries than the one before. If that happens at every stripe, the codes above lose little, but a salvage of (256, 128, 200) ran at half its speed, and (6, 3, 4) with blocks of 256 at a third.
+Auditing runs at about three quarters of a sliver's speed, and making a ledger, which reads the share twice, at half of that. Salvaging is about as fast as restoring, and fetching a long range is a little faster. Both solve their equations again whenever a stripe comes from other libraries than the one before. If that happens at every stripe, the codes above lose little, but a salvage of (256, 128, 200) ran at half its speed, and (6, 3, 4) with blocks of 256 at a third.
 
 ## The format
 With k for `needed` and d for `helpers`, the collection is cut into stripes of B = k(k + 1)/2 + k(d − k) blocks. The last stripe has the narrowest blocks that hold what's left, and is padded with zeros. A stripe's blocks fill the first k rows of a symmetric d × d matrix M, each from its diagonal on, and the remaining corner is zero.
@@ -268,7 +269,7 @@ Proved, for every code and every size of collection:
 - **Exact payload.** Each sliver has the manifest's `sliver_size()` bytes, and the ones that `rebuild` reads add up to the size of the lost share. A collection is padded by less than one byte for each block of a stripe.
 - **Helpers.** `plan_repair` never chooses a dearer helper over an available cheaper one. It lists them cheapest first, and a tie goes to the lower number. It chooses the right number of different, available libraries, and never the lost one. It refuses only a bad library number, a list of costs of the wrong length, or too few available helpers.
 - **Damage.** `restore`, `make_sliver` and `rebuild` never succeed on a short share or sliver. They only succeed if each share that they read or rebuilt, and the collection that was restored, matches the manifest's checksums.
-- **Ledgers.** `make_ledger` only writes a ledger's last part once the whole share has matched the manifest. The rule for judging a complete copy of a stripe calls it good just when its part of the ledger is sound and has its checksums, and damaged only when that part is sound and has others.
+- **Ledgers.** `make_ledger` writes nothing until a whole reading of the share has matched the manifest. It only writes a ledger's last part if its latest reading is whole, and matches too. The rule for judging a complete copy of a stripe calls it good just when its part of the ledger is sound and has its checksums, and damaged only when that part is sound and has others.
 - **Salvage.** If the copies that it judged good are the ones that were stored, `salvage` only ever writes the start of the collection, even if it goes on to fail. It only succeeds once what it wrote has the manifest's size and checksums. That it tries every listed library before it gives up is only tested.
 - **Exact fetch.** If the copies that it judged good are the ones that were stored, `fetch` only ever writes the start of the range, even if it goes on to fail. It only succeeds once it has written the whole range. With a bad list or range, it writes nothing and never succeeds.
 - **What a fetch reads.** The only copies that it checks are the listed libraries' copies of the range's stripes, in order and none twice. With a bad list, or a bad or empty range, it checks none. That it reads nothing else is only tested.
@@ -281,7 +282,7 @@ The claims are at the top of each call, and src/format.stet defines a share and 
 
 Where the proofs stop:
 - **Telling a good copy from a bad one is only tested,** and salvages, fetches and patches all rely on it. The tests cover what goes into a stripe's checksums and a part's seal, that `make_ledger` writes the right parts, and that a call reads a copy and its part from the right offsets and judges it by the rule above. Nothing that `audit` reports or returns is proved.
-- **A fetch trusts the ledgers alone.** `salvage` ends by checking the whole collection against the manifest, but `fetch` can't. So a fetch can succeed with wrong bytes if a ledger is forged, or was kept after its making failed or was interrupted.
+- **A fetch trusts the ledgers alone.** `salvage` ends by checking the whole collection against the manifest, but `fetch` can't. So a fetch can succeed with wrong bytes if a ledger is forged, or is an unfinished one whose share changed while it was being made.
 - "Read" and "written" mean the package's own record of each stream. It's only tested that this is just what your source gave and your sink got, for the right library and offset, that a stream ends only when its source returns 0, and that a failure of your source or sink stops the call.
 - The proofs don't say that a call gets to the end of good input without refusing it or panicking. That's only tested, on every set of libraries in every code of up to 7, random codes of up to 12, and each library of a code of 256. Salvages, fetches and patches are tested on random codes and the largest ones, and salvages also on every set in every code of up to 6.
 - It's only tested that a patch's arithmetic gives the stripe that its ledger expects, and that the stripe is written at the right offset.

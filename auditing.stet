@@ -2,8 +2,9 @@ part of regenerating
 
 // Reads a library's share by `source(offset, edit into)`, and writes its ledger by `sink(bytes)`.
 //
-// Damage is only found at the end, so throw away what was written if the call fails. It would vouch
-// for the damaged stripes.
+// It reads the share twice, each time in order from offset 0, and writes nothing for one that's
+// short or damaged. The source has to give the same bytes both times. If it doesn't, the call fails
+// before the ledger's last part, but the earlier parts may vouch for the changed bytes.
 pub fn make_ledger<E>(
   manifest: Manifest,
   library: Int,
@@ -11,11 +12,7 @@ pub fn make_ledger<E>(
   sink: fn([u8]) fails E,
 ) fails E | Problem {
   // Wherever it stops, it has written nothing unless the whole share has matched the manifest.
-  claim before PlainStream.write(_, _, _) {
-    any matches_share(used, checked, read) returned true {
-      used == manifest and checked == library and read.size == manifest.share_size()
-    }
-  } except [source, sink]
+  claim before PlainStream.write(_, _, _) { has_matched(manifest, library) } except [source, sink]
 
   // The last part is only written if the reading that the parts came from is whole, and matches.
   claim before PlainStream.write(written, part, _) {
@@ -31,6 +28,7 @@ pub fn make_ledger<E>(
   count = manifest.code.helpers
   var share = Stream.new(), ledger = PlainStream.new()
   var blocks = Blocks.new(count, stripe_width(manifest, 0))
+  read_and_check_share(manifest, library, edit blocks.span(0, count), source)
   for stripe in 0..manifest.stripe_count() {
     invariant share.size == count * min(stripe * manifest.code.block_size, manifest.sliver_size())
 
@@ -40,10 +38,38 @@ pub fn make_ledger<E>(
     proof stripes_tile(manifest, stripe)
     prove share.size == count * min((stripe + 1) * manifest.code.block_size, manifest.sliver_size())
 
-    // This comes before the last part, so that a damaged share never gets a whole ledger.
+    // The share may have changed since its first reading, and mustn't then get a whole ledger.
     if stripe == manifest.stripe_count() - 1 { check_share(manifest, library, share) }
     ledger.write(owner.part(stripe, Fingerprint.of(row)), sink)
   }
+}
+
+// The whole of the library's share has been read, and has matched the manifest.
+spec fn has_matched(manifest: Manifest, library: Int) -> Bool {
+  any matches_share(used, checked, read) returned true {
+    used == manifest and checked == library and read.size == manifest.share_size()
+  }
+}
+
+// Reads a whole share, and fails if it's short or damaged. The buffer holds one stripe.
+fn read_and_check_share<E>(
+  manifest: Manifest,
+  library: Int,
+  edit buffer: [u8],
+  source: fn(Int, edit [u8]) -> Int fails E,
+) fails E | Problem {
+  claim if succeeds { has_matched(manifest, library) }
+
+  (size, stripe_size) = (manifest.share_size(), manifest.code.helpers * manifest.code.block_size)
+  var share = Stream.new()
+  for start in 0..size by stripe_size {
+    invariant share.size == min(start, size)
+
+    edit into = buffer[..min(stripe_size, size - start)]
+    if share.fill(edit into, source) < into.size { fail Problem.short_share(library) }
+  }
+
+  check_share(manifest, library, share)
 }
 
 // Reads a library's share and its ledger, each by `source(offset, edit into)`, and calls

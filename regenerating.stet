@@ -4,6 +4,7 @@
 // The package does no input or output itself. Each call is given a `source` and a `sink`:
 // - A source puts some of a stream's next bytes at the start of `into`, and returns how many, or 0
 //   at the end. It's told their offset, but a stream is read once and in order, so a pipe will do.
+// - Only `make_ledger` reads its stream twice, so its source has to start again at offset 0.
 // - The calls that read a ledger may skip forward in it or in a share, even past its end, but never
 //   go back. If such a source returns 0, only that stripe is lost.
 // - A sink appends bytes to a stream. Only `patch`'s writes in place, at an offset that it's given.

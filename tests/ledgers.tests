@@ -94,7 +94,7 @@ test "a fetch and a salvage are exact if a ledger is kept after its making faile
   expect archive.salvage([0, 1, 2, 3, 4, 5]) == archive.original.collection
 }
 
-test "a share with any byte damaged never gets a whole ledger" {
+test "nothing is written for a share with any byte damaged" {
   consortium = Consortium.new(Code.new(5, 2, 3, block_size: 3), noise(37))
   var share = copy consortium.shares[3], ledger = List<u8>()
   share[each(0..24)] ^= 1
@@ -104,7 +104,7 @@ test "a share with any byte damaged never gets a whole ledger" {
     (at, edit into) => read_at(share, at, edit into),
     bytes => ledger.extend(bytes),
   ) fails Problem.damaged_share(3)
-  expect ledger.size == 40
+  expect ledger == []
 }
 
 // A sink only appends, so this covers a call that's stopped at any point.
@@ -123,6 +123,49 @@ test "whatever has rotted, a call writes the true ledger or nothing" (seed: u32)
 
     expect archive.written == []
   }
+}
+
+// The source gives the healthy share until its last byte has been read, and `later` from then on.
+fn make_ledger_as_share_changes(archive: Archive, later: [u8], edit ledger: List<u8>) {
+  healthy = archive.original.shares[0]
+  var has_changed = false
+  regenerating.make_ledger(
+    archive.manifest,
+    0,
+    (at, edit into) => {
+      count = read_at(if has_changed { later } else { healthy[..] }, at, edit into)
+      if at + count == healthy.size { has_changed = true }
+      count
+    },
+    bytes => ledger.extend(bytes),
+  )
+}
+
+test "a share that's damaged between the two readings never gets a ledger's last part" {
+  archive = sample()
+  var later = copy archive.original.shares[0], ledger = List<u8>()
+  later[each(0, 1220, 4447)] ^= 1
+  expect make_ledger_as_share_changes(archive, later, edit ledger) fails Problem.damaged_share(0)
+  expect ledger.size == 80
+}
+
+test "a source that runs dry in the second reading, as a pipe does, gives a short share" {
+  archive = sample()
+  (size, parts) = each((0, 0), (1500, 1), (4447, 4))
+  var ledger = List<u8>()
+  expect make_ledger_as_share_changes(
+    archive,
+    archive.original.shares[0][..size],
+    edit ledger,
+  ) fails Problem.short_share(0)
+  expect ledger == archive.ledgers[0].bytes[..20 * parts]
+}
+
+test "the start of a ledger checks its own stripes, and leaves the others unchecked" {
+  var archive = sample()
+  expect archive.make_ledger(1) == plain_ledger(archive.original, 1)
+  archive.ledgers[1].bytes.truncate(40)
+  expect archive.audit(1) == ([(2, :unchecked), (3, :unchecked), (4, :unchecked)], true)
 }
 
 test "a ledger is only made for one of the libraries" {

@@ -68,13 +68,19 @@ fn Archive.rewind(edit self) {
   for edit file in @slivers { (file.position, file.asked) = (0, []) }
 }
 
+// It may go back just once, to the start of the share, and never skips.
 pub fn Archive.make_ledger(edit self, library: Int) -> List<u8> {
   @rewind()
   @written.clear()
   regenerating.make_ledger(
     @manifest,
     library,
-    (at, edit into) => @shares[library].read(at, edit into),
+    (at, edit into) => {
+      edit share = @shares[library]
+      if at == 0 and share.asked.count(earlier => earlier == 0) == 1 { share.position = 0 }
+      expect at == share.position
+      share.read(at, edit into)
+    },
     bytes => @written.extend(bytes),
   )
 
