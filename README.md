@@ -78,79 +78,9 @@ One flipped bit is enough for `restore` and `make_sliver` to refuse a whole shar
 - otherwise *unchecked*, if that part is damaged, missing, or was made for another library, stripe or manifest
 - otherwise *good*.
 
-Here an audit finds a damaged stripe, and a patch mends it:
+[demo/mend.stet](demo/mend.stet) is the example to copy. In it an audit finds a damaged stripe, and a patch mends it:
 
-```stet
-import consortium/regenerating { Code }
-
-fn read_at(bytes: [u8], at: Int, edit into: [u8]) -> Int {
-  if at >= bytes.size { return 0 }
-  count = min(into.size, bytes.size - at)
-  into[..count].copy_from(bytes[at..at + count])
-  count
-}
-
-fn main() {
-  collection = "Lots of copies keep stuff safe, but they needn't be whole copies."
-  var shares = List.filled(5, List<u8>()), ledgers = List.filled(5, List<u8>())
-  manifest = regenerating.encode(
-    Code.new(libraries: 5, needed: 2, helpers: 3, block_size: 4),
-    (at, edit into) => read_at(collection, at, edit into),
-    (library, bytes) => shares[library].extend(bytes),
-  )
-
-  // A ledger is only kept if making it succeeds.
-  for library, share in shares {
-    var ledger = List<u8>()
-    regenerating.make_ledger(
-      manifest,
-      library,
-      (at, edit into) => read_at(share, at, edit into),
-      bytes => ledger.extend(bytes),
-    )
-    ledgers[library] = ledger
-  }
-
-  // A bit flips at library 4, and its next audit finds the stripe.
-  shares[4][30] ^= 1
-  var damaged = List<Int>()
-  matches = regenerating.audit(
-    manifest,
-    4,
-    (at, edit into) => read_at(shares[4], at, edit into),
-    (at, edit into) => read_at(ledgers[4], at, edit into),
-    (stripe, flaw) => if flaw is :damaged { damaged.push(stripe) },
-  )
-  if matches { return }
-
-  // Each helper sends one block for each damaged stripe.
-  repair = regenerating.plan_repair(manifest, lost: 4, costs: [30, 90, 10, 20, none])
-  var slivers = List.filled(5, List<u8>())
-  for helper in repair.helpers {
-    regenerating.make_patch_sliver(
-      manifest,
-      helper,
-      repair.lost,
-      damaged,
-      (at, edit into) => read_at(shares[helper], at, edit into),
-      (at, edit into) => read_at(ledgers[helper], at, edit into),
-      bytes => slivers[helper].extend(bytes),
-    )
-  }
-
-  regenerating.patch(
-    repair,
-    damaged,
-    (helper, at, edit into) => read_at(slivers[helper], at, edit into),
-    (at, edit into) => read_at(ledgers[4], at, edit into),
-    (at, bytes) => {
-      shares[4].grow_to(at + bytes.size, 0)  // The share may have been cut short.
-      shares[4][at..at + bytes.size].copy_from(bytes)
-      Console.print("Mended {bytes.size} bytes at offset {at}.")
-    },
-  )
-}
-```
+    stet run demo/mend.stet
 
 - **`make_ledger` writes nothing for a short or damaged share.** It reads the share once to check it, and again to write the ledger. So wherever it's stopped, nothing that it wrote vouches for damage that the share had when it began, and the stripes that it didn't reach are just unchecked.
 - **Its source has to give the same bytes twice,** each time in order from offset 0. A file that nothing is writing to will do, but a pipe won't, and fails with `short_share`. If the share changes during the call, the call never succeeds with a wrong ledger, or writes the last part of one. That's the limit: the earlier parts may vouch for the changed bytes, and a salvage or a fetch would believe them. So only keep a ledger once its making has succeeded. With files, `io.save_with` does that for you, even in a power cut.

@@ -13,14 +13,19 @@ stet new . tool empty
 rm -f src/*.tests
 stet add "$package" consortium/regenerating
 
-# Takes an example's number, and what it has to print.
-try_example() {
+readme_example() {
   awk -v wanted="$1" '/^```/ { inside = /stet/ && ++seen == wanted; next } inside' \
-    "$package/README.md" > src/main.stet
-  stet prove
-  test "$(stet run src/main.stet)" = "$2"
+    "$package/README.md"
 }
 
-try_example 1 "Lots of copies keep stuff safe, but they needn't be whole copies."
-try_example 2 "Mended 12 bytes at offset 24."
-try_example 3 "keep stuff safe"
+# Reads a program from standard input, and takes what it has to print.
+try_example() {
+  cat > src/main.stet
+  stet prove
+  test "$(stet run src/main.stet)" = "$1"
+}
+
+readme_example 1 | try_example "Lots of copies keep stuff safe, but they needn't be whole copies."
+readme_example 2 | try_example "keep stuff safe"
+sed 's|^import regenerating|import consortium/regenerating|' "$package/demo/mend.stet" |
+  try_example "Library 4 is mended, after downloading 12 bytes."

@@ -1,0 +1,43 @@
+import system { FakeLog, FakeStdout }
+import unix
+import ../tests/rot { Archive, sample }
+
+const same_costs: List<Int?> = [0, 0, 0, 0, 0, 0]
+
+fn Consortium.of(archive: Archive) -> Consortium {
+  Consortium {
+    manifest: archive.manifest,
+    shares: archive.shares.map(file => file.bytes),
+    ledgers: archive.ledgers.map(file => file.bytes),
+  }
+}
+
+// A library's share and its ledger.
+fn Consortium.files(self, library: Int) -> (List<u8>, List<u8>) {
+  (@shares[library], @ledgers[library])
+}
+
+test "the program mends its flipped bit" {
+  var stdout = FakeStdout.new()
+  code = with Console = edit stdout, Log = FakeLog.new(), Process = unix.FakeProcess.new() {
+    main()
+  }
+
+  expect code == 0
+  expect stdout.out.utf8_lossy() == "Library 4 is mended, after downloading 12 bytes.\n"
+}
+
+test "with no damage, nothing is downloaded or changed" {
+  first = Consortium.of(sample())
+  var consortium = copy first
+  consortium.mend(2, same_costs)
+  expect consortium == first
+}
+
+test "a damaged stripe is mended by downloading just its size" {
+  first = Consortium.of(sample())
+  var consortium = copy first
+  consortium.shares[2][1220] ^= 1
+  consortium.mend(2, same_costs)
+  expect consortium == Consortium { ..first, downloaded: 1024 }
+}
