@@ -41,3 +41,29 @@ test "a damaged stripe is mended by downloading just its size" {
   consortium.mend(2, same_costs)
   expect consortium == Consortium { ..first, downloaded: 1024 }
 }
+
+test "a ledger that has rotted is made again, with no download" {
+  first = Consortium.of(sample())
+  var consortium = copy first
+  consortium.ledgers[2][25] ^= 1
+  consortium.mend(2, same_costs)
+  expect consortium == first
+}
+
+test "a damaged share with an empty ledger is rebuilt" {
+  first = Consortium.of(sample())
+  var consortium = copy first
+  consortium.shares[2][1220] ^= 1
+  consortium.ledgers[2].clear()
+  consortium.mend(2, same_costs)
+  expect consortium == Consortium { ..first, downloaded: 4448 }
+}
+
+test "a share is rebuilt if its patches leave damage that the ledger can't see" {
+  first = Consortium.of(sample())
+  var consortium = copy first
+  for at in [5, 1220] { consortium.shares[2][at] ^= 1 }
+  consortium.ledgers[2][5] ^= 1
+  consortium.mend(2, same_costs)
+  expect consortium == Consortium { ..first, downloaded: 1024 + 4448 }
+}
