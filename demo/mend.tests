@@ -1,6 +1,7 @@
+import random
 import system { FakeLog, FakeStdout }
 import unix
-import ../tests/rot { Archive, sample }
+import ../tests/rot { Archive, any_archive, sample }
 
 const same_costs: List<Int?> = [0, 0, 0, 0, 0, 0]
 
@@ -66,4 +67,27 @@ test "a share is rebuilt if its patches leave damage that the ledger can't see" 
   consortium.ledgers[2][5] ^= 1
   consortium.mend(2, same_costs)
   expect consortium == Consortium { ..first, downloaded: 1024 + 4448 }
+}
+
+// These files have no bad sectors, so the archive's copy of them mustn't either.
+fn any_rot(edit rng: random.Rng) -> Archive {
+  var archive = any_archive(edit rng)
+  for edit file in archive.shares { file.bad_sector = (0, 0) }
+  for edit file in archive.ledgers { file.bad_sector = (0, 0) }
+  archive
+}
+
+fn first_files(archive: Archive, library: Int) -> (List<u8>, List<u8>) {
+  (archive.original.shares[library], archive.original_ledgers[library])
+}
+
+test "whatever has rotted, it ends with the share and ledger as first made, or fails" (seed: u32) {
+  var rng = random.new(seed)
+  archive = any_rot(edit rng)
+  costs = archive.shares.map(_ => if rng.chance(0.9) { rng.below(3) } else { none })
+  for library in 0..costs.size {
+    var consortium = Consortium.of(archive)
+    consortium.mend(library, costs) catch _ { continue }
+    expect consortium.files(library) == first_files(archive, library)
+  }
 }
