@@ -19,12 +19,13 @@ None.
 13. A fetched range is exactly the bytes that were encoded at those offsets.
 14. How much a fetch reads depends on the range and the code, and doesn't grow with the rest of the collection.
 15. Wherever the making of a ledger stops, nothing that it wrote vouches for damage that the share had when it began.
+16. The example of mending, demo/mend.stet, never succeeds while its library's share or ledger is damaged.
 
 ## Other rules
 - A helper's cost is one whole number, given by the caller. Helpers that cost the same are chosen by lower library number. A cost may be zero or negative, and the lost library's cost is ignored.
 - Given more libraries than it needs, `restore` reads only the first ones listed, and doesn't fall back on the others. A list with an unknown or repeated library is refused.
 - An empty collection has empty shares and slivers.
-- Nothing is read past a share's, a sliver's or a ledger's expected size, so extra bytes after it are ignored.
+- Nothing is read past a share's, a sliver's or a ledger's expected size, so extra bytes after it are ignored. The example of mending cuts them off its library's share and ledger, once both are healthy.
 - A bad sliver fails the rebuild, but the newcomer can't tell whose it was. A helper whose own share is damaged finds that out itself.
 - An audit's answer about the whole share comes from the manifest alone, whatever state the ledger is in.
 - Once a salvage or a fetch has `needed` good copies of a stripe, it reads neither share nor ledger of later libraries for that stripe. Before it fails at a stripe it tries every listed library, so all the bad copies are reported.

@@ -78,9 +78,12 @@ One flipped bit is enough for `restore` and `make_sliver` to refuse a whole shar
 - otherwise *unchecked*, if that part is damaged, missing, or was made for another library, stripe or manifest
 - otherwise *good*.
 
-[demo/mend.stet](demo/mend.stet) is the example to copy. In it an audit finds a damaged stripe, and a patch mends it:
+[demo/mend.stet](demo/mend.stet) is the example to copy. Its `mend` ends with a library's share and ledger as they were first made, or fails. It audits the library, and again after each of these steps:
+1. If the share doesn't match, patch the damaged stripes. An unchecked stripe can't be patched, since nothing could confirm it.
+2. If it still doesn't match, rebuild the whole share.
+3. If it matches, but some stripe isn't good, make the ledger again. That downloads nothing.
 
-    stet run demo/mend.stet
+To see it mend a flipped bit, run `stet run demo/mend.stet`.
 
 - **`make_ledger` writes nothing for a short or damaged share.** It reads the share once to check it, and again to write the ledger. So wherever it's stopped, nothing that it wrote vouches for damage that the share had when it began, and the stripes that it didn't reach are just unchecked.
 - **Its source has to give the same bytes twice,** each time in order from offset 0. A file that nothing is writing to will do, but a pipe won't, and fails with `short_share`. If the share changes during the call, the call never succeeds with a wrong ledger, or writes the last part of one. That's the limit: the earlier parts may vouch for the changed bytes, and a salvage or a fetch would believe them. So only keep a ledger once its making has succeeded. With files, `io.save_with` does that for you, even in a power cut.
@@ -88,7 +91,6 @@ One flipped bit is enough for `restore` and `make_sliver` to refuse a whole shar
 - **What `salvage` and `patch` wrote is right even if they fail,** since they check each stripe first.
 - **Their sources have to heed the offset.** `audit`, `salvage`, `fetch` and both sides of a patch may skip forward in a share or a ledger, even past its end, but never go back. Return 0 past the end. Return 0 for a bad sector too, which loses only that stripe, where a failure would stop the call. Slivers are read in order, with no skips.
 - **A patch names the stripe at which it stops.** A helper fails with `damaged_stripe` if its share is at fault, and `unsound_ledger` if its ledger is. Plan again without it, and keep the other slivers. `patch` fails with `unsound_ledger`, `wrong_patch_sliver` or `short_patch_sliver`. Both sides need the same list of stripes, in rising order.
-- **An unchecked stripe can't be patched,** since nothing could confirm it. Patch the damaged ones. If the share then matches, make its ledger again, and otherwise rebuild the whole share first.
 
 ## Fetching a range
 `fetch` hands over one item without restoring the rest. Give it the libraries in order of preference, the offset of the item's first byte, counting from 0, and its length:

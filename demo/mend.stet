@@ -2,6 +2,13 @@
 // Every library's files are in memory here, where yours would be on their own machines.
 import regenerating { Code, Manifest }
 
+const ledger_bytes_per_stripe = 20
+
+// A bad share may have a bad ledger too.
+type Health = healthy | bad_ledger | bad_share
+
+data StillDamaged { library: Int }
+
 data Consortium {
   manifest: Manifest,
   shares: List<List<u8>>,
@@ -28,16 +35,55 @@ fn main() {
   Console.print("Library 4 is mended, after downloading {consortium.downloaded} bytes.")
 }
 
+// Ends with the library's share and ledger as they were first made, or fails. Only an audit can say
+// that the job is done, so one follows each step.
 fn Consortium.mend(edit self, library: Int, costs: [Int?]) {
-  var damaged = List<Int>()
+  var health = @audit(library)
+  if health is :bad_share {
+    @patch(library, costs)
+    health = @audit(library)
+  }
+
+  if health is :bad_share {
+    @rebuild(library, costs)
+    health = @audit(library)
+  }
+
+  if health is :bad_ledger {
+    @make_ledger(library)
+    health = @audit(library)
+  }
+
+  if health is not :healthy { fail StillDamaged { library } }
+
+  // An audit doesn't look at extra bytes after either file.
+  @shares[library].truncate(@manifest.share_size())
+  @ledgers[library].truncate(ledger_bytes_per_stripe * @manifest.stripe_count())
+}
+
+// If the share matches the manifest, then any stripe that isn't good is the ledger's fault.
+fn Consortium.audit(self, library: Int) -> Health {
+  var has_flaws = false
   matches = regenerating.audit(
+    @manifest,
+    library,
+    (at, edit into) => read_at(@shares[library], at, edit into),
+    (at, edit into) => read_at(@ledgers[library], at, edit into),
+    (_, _) => has_flaws = true,
+  )
+
+  if not matches { :bad_share } else if has_flaws { :bad_ledger } else { :healthy }
+}
+
+fn Consortium.patch(edit self, library: Int, costs: [Int?]) {
+  var damaged = List<Int>()
+  _ = regenerating.audit(
     @manifest,
     library,
     (at, edit into) => read_at(@shares[library], at, edit into),
     (at, edit into) => read_at(@ledgers[library], at, edit into),
     (stripe, flaw) => if flaw is :damaged { damaged.push(stripe) },
   )
-  if matches { return }
 
   // Each helper sends one block for each damaged stripe.
   repair = regenerating.plan_repair(@manifest, library, costs)
@@ -55,6 +101,29 @@ fn Consortium.mend(edit self, library: Int, costs: [Int?]) {
   )
 }
 
+// The old share is only replaced once the new one has matched. With files, use `io.save_with`.
+fn Consortium.rebuild(edit self, library: Int, take costs: List<Int?>) {
+  var slivers = Map<Int, List<u8>>()
+  var repair = regenerating.plan_repair(@manifest, library, costs)
+  while repair.helpers.first_where(helper => not slivers.has(helper)) is some(helper) {
+    slivers[helper] = @download_sliver(helper, library) catch :short_share(_) | :damaged_share(_) {
+      // Plan again without this helper, and keep the other slivers.
+      costs[helper] = none
+      repair = regenerating.plan_repair(@manifest, library, costs)
+      continue
+    }
+  }
+
+  var share = List<u8>()
+  regenerating.rebuild(
+    repair,
+    (helper, at, edit into) => read_at(slivers[helper], at, edit into),
+    bytes => share.extend(bytes),
+  )
+
+  @shares[library] = share
+}
+
 // The old ledger is only replaced once the new one is whole. With files, use `io.save_with`.
 fn Consortium.make_ledger(edit self, library: Int) {
   var ledger = List<u8>()
@@ -68,7 +137,21 @@ fn Consortium.make_ledger(edit self, library: Int) {
   @ledgers[library] = ledger
 }
 
-// The helper would make this on its own machine, and send either the sliver or its `Problem`.
+// A helper would run these two on its own machine, and send either its sliver or its `Problem`.
+fn Consortium.download_sliver(edit self, helper: Int, lost: Int) -> List<u8> {
+  var sliver = List<u8>()
+  regenerating.make_sliver(
+    @manifest,
+    helper,
+    lost,
+    (at, edit into) => read_at(@shares[helper], at, edit into),
+    bytes => sliver.extend(bytes),
+  )
+
+  @downloaded += sliver.size
+  sliver
+}
+
 fn Consortium.download_patch_sliver(edit self, helper: Int, lost: Int, stripes: [Int]) -> List<u8> {
   var sliver = List<u8>()
   regenerating.make_patch_sliver(

@@ -1,6 +1,7 @@
 import random
 import system { FakeLog, FakeStdout }
 import unix
+import ../src/ledger as ledgers
 import ../tests/rot { Archive, any_archive, sample }
 
 const same_costs: List<Int?> = [0, 0, 0, 0, 0, 0]
@@ -16,6 +17,14 @@ fn Consortium.of(archive: Archive) -> Consortium {
 // A library's share and its ledger.
 fn Consortium.files(self, library: Int) -> (List<u8>, List<u8>) {
   (@shares[library], @ledgers[library])
+}
+
+// Seals a stripe of the sample as it now is, as an unfinished ledger may if its share changed.
+fn Consortium.vouch_for(edit self, library: Int, stripe: Int) {
+  bytes = @shares[library][1024 * stripe..].first_items(1024)
+  fingerprint = ledgers.Fingerprint.of(bytes)
+  part = ledgers.Owner.new(@manifest, library).part(stripe, fingerprint)
+  @ledgers[library][20 * stripe..20 * stripe + 20].copy_from(part)
 }
 
 test "the program mends its flipped bit" {
@@ -67,6 +76,41 @@ test "a share is rebuilt if its patches leave damage that the ledger can't see" 
   consortium.ledgers[2][5] ^= 1
   consortium.mend(2, same_costs)
   expect consortium == Consortium { ..first, downloaded: 1024 + 4448 }
+}
+
+test "a rebuild passes over a helper whose share is bad, and keeps the other slivers" {
+  first = Consortium.of(sample())
+  var consortium = copy first
+  (consortium.shares[2], consortium.ledgers[2]) = (first.shares[1], [])
+  if each(false, true) { consortium.shares[3][5] ^= 1 } else { consortium.shares[3].truncate(9) }
+  consortium.mend(2, same_costs)
+  expect consortium.files(2) == first.files(2) and consortium.downloaded == 4448
+}
+
+test "a ledger that vouches for damage doesn't hide it" {
+  first = Consortium.of(sample())
+  var consortium = copy first
+  consortium.shares[2][1220] ^= 1
+  consortium.vouch_for(2, stripe: 1)
+  consortium.mend(2, same_costs)
+  expect consortium == Consortium { ..first, downloaded: 4448 }
+}
+
+test "extra bytes after the share and the ledger are cut off" {
+  first = Consortium.of(sample())
+  var consortium = copy first
+  consortium.shares[2].extend("extra")
+  consortium.ledgers[2].extend("extra")
+  consortium.mend(2, same_costs)
+  expect consortium == first
+}
+
+test "if the damage can't be mended, it fails and changes nothing" {
+  var before = Consortium.of(sample())
+  for library in 0..4 { before.shares[library][5] ^= 1 }
+  var consortium = copy before
+  expect consortium.mend(2, same_costs) fails
+  expect consortium.shares == before.shares and consortium.ledgers == before.ledgers
 }
 
 // These files have no bad sectors, so the archive's copy of them mustn't either.
