@@ -113,6 +113,17 @@ test "if the damage can't be mended, it fails and changes nothing" {
   expect consortium.shares == before.shares and consortium.ledgers == before.ledgers
 }
 
+test "two stripes are patched though no one set of helpers has both" {
+  first = Consortium.of(sample())
+  var consortium = copy first
+  for (library, at) in [(5, 5), (5, 1029), (0, 5), (1, 1029)] {
+    consortium.shares[library][at] ^= 1
+  }
+
+  consortium.mend(5, same_costs)
+  expect consortium.files(5) == first.files(5) and consortium.downloaded == 2048
+}
+
 // These files have no bad sectors, so the archive's copy of them mustn't either.
 fn any_rot(edit rng: random.Rng) -> Archive {
   var archive = any_archive(edit rng)
