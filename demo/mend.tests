@@ -132,6 +132,10 @@ fn any_rot(edit rng: random.Rng) -> Archive {
   archive
 }
 
+fn any_costs(edit rng: random.Rng, archive: Archive) -> List<Int?> {
+  archive.shares.map(_ => if rng.chance(0.9) { rng.below(3) } else { none })
+}
+
 fn first_files(archive: Archive, library: Int) -> (List<u8>, List<u8>) {
   (archive.original.shares[library], archive.original_ledgers[library])
 }
@@ -139,10 +143,48 @@ fn first_files(archive: Archive, library: Int) -> (List<u8>, List<u8>) {
 test "whatever has rotted, it ends with the share and ledger as first made, or fails" (seed: u32) {
   var rng = random.new(seed)
   archive = any_rot(edit rng)
-  costs = archive.shares.map(_ => if rng.chance(0.9) { rng.below(3) } else { none })
+  costs = any_costs(edit rng, archive)
   for library in 0..costs.size {
     var consortium = Consortium.of(archive)
     consortium.mend(library, costs) catch _ { continue }
     expect consortium.files(library) == first_files(archive, library)
+  }
+}
+
+// Where each stripe of a share starts and ends, if it isn't as first encoded, and whether a patch
+// can mend it. This compares bytes, and uses no checksum.
+fn damage_at(archive: Archive, library: Int, costs: [Int?]) -> List<(Int, Int, Bool)> {
+  var damage = List<(Int, Int, Bool)>()
+  for stripe in 0..archive.manifest.stripe_count() {
+    (from, to) = archive.bounds(stripe)
+    if archive.shares[library].bytes.slice(from, to) is some(bytes)
+        and bytes == archive.original.shares[library][from..to] {
+      continue
+    }
+
+    var helpers = 0
+    for other, cost in costs {
+      if cost is not none and archive.plain_flaw(other, stripe) is none { helpers += 1 }
+    }
+
+    can_patch = archive.is_sound(library, stripe) and helpers >= archive.manifest.code.helpers
+    damage.push((from, to, can_patch))
+  }
+
+  damage
+}
+
+test "if patches can mend a share, they do, and download just its damaged stripes" (seed: u32) {
+  var rng = random.new(seed)
+  archive = any_rot(edit rng)
+  costs = any_costs(edit rng, archive)
+  for library in 0..costs.size {
+    damage = damage_at(archive, library, costs)
+    if not damage.all(((_, _, can_patch)) => can_patch) { continue }
+
+    var consortium = Consortium.of(archive)
+    consortium.mend(library, costs)
+    expect consortium.files(library) == first_files(archive, library)
+    expect consortium.downloaded == damage.sum(((from, to, _)) => to - from)
   }
 }
