@@ -85,16 +85,26 @@ fn Consortium.patch(edit self, library: Int, costs: [Int?]) {
     (stripe, flaw) => if flaw is :damaged { damaged.push(stripe) },
   )
 
-  // Each helper sends one block for each damaged stripe.
-  repair = regenerating.plan_repair(@manifest, library, costs)
+  for stripe in damaged { @patch_stripe(library, stripe, costs) }
+}
+
+// Each stripe has its own plan, since a helper that's bad at one may be needed for another.
+fn Consortium.patch_stripe(edit self, library: Int, stripe: Int, take costs: List<Int?>) {
   var slivers = Map<Int, List<u8>>()
-  for helper in repair.helpers {
-    slivers[helper] = @download_patch_sliver(helper, library, damaged)
+  var repair = regenerating.plan_repair(@manifest, library, costs)
+  while repair.helpers.first_where(helper => not slivers.has(helper)) is some(helper) {
+    slivers[helper] = @download_patch_sliver(helper, library, stripe) catch :damaged_stripe(_, _)
+        | :unsound_ledger(_, _) {
+      // Plan again without this helper, and keep the other slivers.
+      costs[helper] = none
+      repair = regenerating.plan_repair(@manifest, library, costs)
+      continue
+    }
   }
 
   regenerating.patch(
     repair,
-    damaged,
+    [stripe],
     (helper, at, edit into) => read_at(slivers[helper], at, edit into),
     (at, edit into) => read_at(@ledgers[library], at, edit into),
     (at, bytes) => write_at(edit @shares[library], at, bytes),
@@ -152,13 +162,13 @@ fn Consortium.download_sliver(edit self, helper: Int, lost: Int) -> List<u8> {
   sliver
 }
 
-fn Consortium.download_patch_sliver(edit self, helper: Int, lost: Int, stripes: [Int]) -> List<u8> {
+fn Consortium.download_patch_sliver(edit self, helper: Int, lost: Int, stripe: Int) -> List<u8> {
   var sliver = List<u8>()
   regenerating.make_patch_sliver(
     @manifest,
     helper,
     lost,
-    stripes,
+    [stripe],
     (at, edit into) => read_at(@shares[helper], at, edit into),
     (at, edit into) => read_at(@ledgers[helper], at, edit into),
     bytes => sliver.extend(bytes),
