@@ -1,4 +1,5 @@
 import random
+import regenerating { Problem }
 import system { FakeLog, FakeStdout }
 import unix
 import ../src/ledger as ledgers
@@ -122,6 +123,47 @@ test "two stripes are patched though no one set of helpers has both" {
 
   consortium.mend(5, same_costs)
   expect consortium.files(5) == first.files(5) and consortium.downloaded == 2048
+}
+
+// Stripes 1 to 4 of share 2 are damaged, and its ledger can't confirm stripe 1.
+fn cut_with_a_rotted_ledger() -> Consortium {
+  var consortium = Consortium.of(sample())
+  consortium.shares[2].truncate(1500)
+  consortium.ledgers[2][25] ^= 1
+  consortium
+}
+
+test "a share that's cut is mended though its ledger can't confirm the first missing stripe" {
+  var consortium = cut_with_a_rotted_ledger()
+  consortium.mend(2, same_costs)
+  expect consortium == Consortium { ..Consortium.of(sample()), downloaded: 2400 + 4448 }
+}
+
+test "the other stripes are patched even if the share can't be rebuilt" {
+  var consortium = cut_with_a_rotted_ledger()
+  for library in [0, 1] { consortium.shares[library][5] ^= 1 }
+  expect consortium.mend(2, same_costs) fails Problem.too_few_helpers(available: 3, needed: 4)
+  expect consortium.shares[2].size == 4448
+  expect consortium.shares[2][2048..] == sample().original.shares[2][2048..]
+}
+
+test "a library that has lost its share and its ledger downloads one share's worth" {
+  first = Consortium.of(sample())
+  var consortium = copy first
+  (consortium.shares[2], consortium.ledgers[2]) = ([], [])
+  consortium.mend(2, same_costs)
+  expect consortium == Consortium { ..first, downloaded: 4448 }
+}
+
+test "a wrong sliver for one stripe doesn't stop the mending" {
+  first = Consortium.of(sample())
+  var consortium = copy first
+
+  // Library 2 is only sent the third block of a helper's stripe, so the damage has to be there.
+  for (library, at) in [(0, 1600), (2, 1220), (2, 4447)] { consortium.shares[library][at] ^= 1 }
+  consortium.vouch_for(0, stripe: 1)
+  consortium.mend(2, same_costs)
+  expect consortium.files(2) == first.files(2) and consortium.downloaded == 1024 + 352 + 4448
 }
 
 // These files have no bad sectors, so the archive's copy of them mustn't either.
