@@ -230,3 +230,34 @@ test "if patches can mend a share, they do, and download just its damaged stripe
     expect consortium.downloaded == damage.sum(((from, to, _)) => to - from)
   }
 }
+
+test "it patches every stripe that it can, and only fails if it can't rebuild either" (seed: u32) {
+  var rng = random.new(seed)
+  archive = any_rot(edit rng)
+  costs = any_costs(edit rng, archive)
+  originals = archive.original.shares
+  var healthy = 0
+  for other, cost in costs {
+    if cost is not none and archive.plain_audit(other).1 { healthy += 1 }
+  }
+
+  for library in 0..costs.size {
+    var expected = Consortium.of(archive)
+    edit share = expected.shares[library]
+    for (from, to, can_patch) in damage_at(archive, library, costs) {
+      if not can_patch { continue }
+      share.grow_to(to, 0)
+      share[from..to].copy_from(originals[library][from..to])
+    }
+
+    var consortium = Consortium.of(archive)
+    if share.starts_with(originals[library]) or healthy >= archive.manifest.code.helpers {
+      (expected.shares[library], expected.ledgers[library]) = first_files(archive, library)
+      consortium.mend(library, costs)
+    } else {
+      expect consortium.mend(library, costs) fails Problem.too_few_helpers(_, _)
+    }
+
+    expect consortium.shares == expected.shares and consortium.ledgers == expected.ledgers
+  }
+}
