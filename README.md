@@ -79,7 +79,7 @@ One flipped bit is enough for `restore` and `make_sliver` to refuse a whole shar
 - otherwise *good*.
 
 [demo/mend.stet](demo/mend.stet) is the example to copy. Its `mend` ends with a library's share and ledger as they were first made, or fails. It audits the library, and again after each of these steps:
-1. If the share doesn't match, patch the damaged stripes, one at a time, each from the cheapest helpers at which it's good. An unchecked stripe can't be patched, since nothing could confirm it.
+1. If the share doesn't match, patch the damaged stripes, one at a time, each from the cheapest helpers at which it's good. Pass over any that can't be patched, and go on with the others.
 2. If it still doesn't match, rebuild the whole share.
 3. If it matches, but some stripe isn't good, make the ledger again. That downloads nothing.
 
@@ -92,6 +92,7 @@ To see it mend a flipped bit, run `stet run demo/mend.stet`.
 - **Their sources have to heed the offset.** `audit`, `salvage`, `fetch` and both sides of a patch may skip forward in a share or a ledger, even past its end, but never go back. Return 0 past the end. Return 0 for a bad sector too, which loses only that stripe, where a failure would stop the call. Slivers are read in order, with no skips.
 - **A patch names the stripe at which it stops.** A helper fails with `damaged_stripe` if its share is at fault, and `unsound_ledger` if its ledger is. `patch` fails with `unsound_ledger`, `wrong_patch_sliver` or `short_patch_sliver`. Both sides need the same list of stripes, in rising order.
 - **So give each stripe a patch of its own,** as the example does, or split a list that has failed. If a helper refuses a stripe, plan that stripe again without it, and keep the other slivers. Go on asking it for other stripes, or you can run out of helpers.
+- **A stripe can only be patched if its own part of the ledger is sound,** since nothing else could confirm it. That rules out an unchecked stripe, and also some damaged ones, because a stripe with missing bytes is damaged whatever its ledger says. `patch` finds that out before it reads the stripe's slivers, so the example only downloads each as it's asked for.
 
 ## Fetching a range
 `fetch` hands over one item without restoring the rest. Give it the libraries in order of preference, the offset of the item's first byte, counting from 0, and its length:

@@ -85,30 +85,45 @@ fn Consortium.patch(edit self, library: Int, costs: [Int?]) {
     (stripe, flaw) => if flaw is :damaged { damaged.push(stripe) },
   )
 
-  for stripe in damaged { @patch_stripe(library, stripe, costs) }
+  for stripe in damaged { @try_to_patch(library, stripe, costs) }
 }
 
-// Each stripe has its own plan, since a helper that's bad at one may be needed for another.
-fn Consortium.patch_stripe(edit self, library: Int, stripe: Int, take costs: List<Int?>) {
-  var slivers = Map<Int, List<u8>>()
-  var repair = regenerating.plan_repair(@manifest, library, costs)
-  while repair.helpers.first_where(helper => not slivers.has(helper)) is some(helper) {
-    slivers[helper] = @download_patch_sliver(helper, library, stripe) catch :damaged_stripe(_, _)
-        | :unsound_ledger(_, _) {
-      // Plan again without this helper, and keep the other slivers.
-      costs[helper] = none
-      repair = regenerating.plan_repair(@manifest, library, costs)
-      continue
+// Mends a stripe if a patch can, and otherwise leaves it for the next audit to find. Each stripe
+// has its own plan, since a helper that's bad at one may be needed for another.
+fn Consortium.try_to_patch(edit self, library: Int, stripe: Int, take costs: List<Int?>) {
+  var slivers = Map<Int, List<u8>>(), offset = 0, mended = List<u8>()
+  while mended.is_empty() {
+    repair = regenerating.plan_repair(@manifest, library, costs) catch :too_few_helpers(_, _) {
+      break
+    }
+
+    regenerating.patch(
+      repair,
+      [stripe],
+      // Slivers are downloaded on demand, so a stripe that the ledger can't confirm costs nothing.
+      (helper, at, edit into) => {
+        if not slivers.has(helper) {
+          // A helper that refuses the stripe sends nothing, so its sliver is short.
+          slivers[helper] = @make_patch_sliver(helper, library, stripe) catch _ { [] }
+        }
+
+        read_at(slivers[helper], at, edit into)
+      },
+      (at, edit into) => read_at(@ledgers[library], at, edit into),
+      (at, bytes) => (offset, mended) = (at, copy bytes),
+    ) catch problem {
+      match problem {
+        :short_patch_sliver(helper, _) => costs[helper] = none  // The other slivers are kept.
+        :unsound_ledger(_, _) | :wrong_patch_sliver(_) => break
+        else => fail problem
+      }
     }
   }
 
-  regenerating.patch(
-    repair,
-    [stripe],
-    (helper, at, edit into) => read_at(slivers[helper], at, edit into),
-    (at, edit into) => read_at(@ledgers[library], at, edit into),
-    (at, bytes) => write_at(edit @shares[library], at, bytes),
-  )
+  for _, sliver in slivers { @downloaded += sliver.size }
+  if mended.is_empty() { return }
+  @shares[library].grow_to(offset + mended.size, 0)  // The share may have been cut short.
+  @shares[library][offset..offset + mended.size].copy_from(mended)
 }
 
 // The old share is only replaced once the new one has matched. With files, use `io.save_with`.
@@ -116,12 +131,14 @@ fn Consortium.rebuild(edit self, library: Int, take costs: List<Int?>) {
   var slivers = Map<Int, List<u8>>()
   var repair = regenerating.plan_repair(@manifest, library, costs)
   while repair.helpers.first_where(helper => not slivers.has(helper)) is some(helper) {
-    slivers[helper] = @download_sliver(helper, library) catch :short_share(_) | :damaged_share(_) {
+    slivers[helper] = @make_sliver(helper, library) catch :short_share(_) | :damaged_share(_) {
       // Plan again without this helper, and keep the other slivers.
       costs[helper] = none
       repair = regenerating.plan_repair(@manifest, library, costs)
       continue
     }
+
+    @downloaded += slivers[helper].size
   }
 
   var share = List<u8>()
@@ -148,7 +165,7 @@ fn Consortium.make_ledger(edit self, library: Int) {
 }
 
 // A helper would run these two on its own machine, and send either its sliver or its `Problem`.
-fn Consortium.download_sliver(edit self, helper: Int, lost: Int) -> List<u8> {
+fn Consortium.make_sliver(self, helper: Int, lost: Int) -> List<u8> {
   var sliver = List<u8>()
   regenerating.make_sliver(
     @manifest,
@@ -158,11 +175,10 @@ fn Consortium.download_sliver(edit self, helper: Int, lost: Int) -> List<u8> {
     bytes => sliver.extend(bytes),
   )
 
-  @downloaded += sliver.size
   sliver
 }
 
-fn Consortium.download_patch_sliver(edit self, helper: Int, lost: Int, stripe: Int) -> List<u8> {
+fn Consortium.make_patch_sliver(self, helper: Int, lost: Int, stripe: Int) -> List<u8> {
   var sliver = List<u8>()
   regenerating.make_patch_sliver(
     @manifest,
@@ -174,7 +190,6 @@ fn Consortium.download_patch_sliver(edit self, helper: Int, lost: Int, stripe: I
     bytes => sliver.extend(bytes),
   )
 
-  @downloaded += sliver.size
   sliver
 }
 
@@ -183,9 +198,4 @@ fn read_at(bytes: [u8], at: Int, edit into: [u8]) -> Int {
   count = min(into.size, bytes.size - at)
   into[..count].copy_from(bytes[at..at + count])
   count
-}
-
-fn write_at(edit share: List<u8>, at: Int, bytes: [u8]) {
-  share.grow_to(at + bytes.size, 0)  // The share may have been cut short.
-  share[at..at + bytes.size].copy_from(bytes)
 }

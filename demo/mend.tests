@@ -110,7 +110,7 @@ test "if the damage can't be mended, it fails and changes nothing" {
   var before = Consortium.of(sample())
   for library in 0..4 { before.shares[library][5] ^= 1 }
   var consortium = copy before
-  expect consortium.mend(2, same_costs) fails
+  expect consortium.mend(2, same_costs) fails Problem.too_few_helpers(available: 3, needed: 4)
   expect consortium.shares == before.shares and consortium.ledgers == before.ledgers
 }
 
