@@ -33,6 +33,6 @@ None.
 - A fetch checks its list of libraries before its range, so if both are bad, it names the list.
 - A patch looks at its own ledger before it reads a stripe's slivers, so if both are at fault, it names the ledger.
 - A patch's list of stripes has to rise. It's refused for its first entry that's unknown, the same as the one before, or lower. An empty list reads and writes nothing, but a bad library number is still refused.
-- The example of mending gives up on patching a stripe whose slivers come out wrong, since it can't tell whose was at fault. It keeps the stripes that it has patched even if it then fails, and fills any gap before them with zeros.
+- If a stripe's slivers come out wrong, the example of mending tries it without each helper in turn, but never without two. It keeps the stripes that it has patched even if it then fails, and fills any gap before them with zeros.
 - A block is from 1 byte to 16 MiB. Its size is part of the format, and is kept in the manifest.
 - A source that reports a negative count, or more bytes than it had room for, causes a panic.

@@ -92,8 +92,12 @@ fn Consortium.patch(edit self, library: Int, costs: [Int?]) {
 // has its own plan, since a helper that's bad at one may be needed for another.
 fn Consortium.try_to_patch(edit self, library: Int, stripe: Int, take costs: List<Int?>) {
   var slivers = Map<Int, List<u8>>(), offset = 0, mended = List<u8>()
-  while mended.is_empty() {
-    repair = regenerating.plan_repair(@manifest, library, costs) catch :too_few_helpers(_, _) {
+
+  // A wrong sliver doesn't show whose it was, so after one, each library is left out in turn.
+  var suspect = -1
+  while mended.is_empty() and suspect < costs.size {
+    offers = List.filled_by(costs.size, other => if other == suspect { none } else { costs[other] })
+    repair = regenerating.plan_repair(@manifest, library, offers) catch :too_few_helpers(_, _) {
       break
     }
 
@@ -114,7 +118,8 @@ fn Consortium.try_to_patch(edit self, library: Int, stripe: Int, take costs: Lis
     ) catch problem {
       match problem {
         :short_patch_sliver(helper, _) => costs[helper] = none  // The other slivers are kept.
-        :unsound_ledger(_, _) | :wrong_patch_sliver(_) => break
+        :wrong_patch_sliver(_) => suspect += 1
+        :unsound_ledger(_, _) => break
         else => fail problem
       }
     }

@@ -155,15 +155,29 @@ test "a library that has lost its share and its ledger downloads one share's wor
   expect consortium == Consortium { ..first, downloaded: 4448 }
 }
 
-test "a wrong sliver for one stripe doesn't stop the mending" {
+test "a helper whose sliver is wrong is replaced, for the price of one more block" {
   first = Consortium.of(sample())
   var consortium = copy first
+  helper = each(0, 1, 3, 4)
 
   // Library 2 is only sent the third block of a helper's stripe, so the damage has to be there.
-  for (library, at) in [(0, 1600), (2, 1220), (2, 4447)] { consortium.shares[library][at] ^= 1 }
-  consortium.vouch_for(0, stripe: 1)
+  for (library, at) in [(helper, 1600), (2, 1220), (2, 4447)] {
+    consortium.shares[library][at] ^= 1
+  }
+
+  consortium.vouch_for(helper, stripe: 1)
   consortium.mend(2, same_costs)
-  expect consortium.files(2) == first.files(2) and consortium.downloaded == 1024 + 352 + 4448
+  expect consortium.files(2) == first.files(2) and consortium.downloaded == 1024 + 256 + 352
+}
+
+test "a stripe that's wrong with any helpers doesn't stop the mending" {
+  first = Consortium.of(sample())
+  var consortium = copy first
+  consortium.shares[2][1220] ^= 1
+  consortium.vouch_for(2, stripe: 1)
+  for at in [1221, 4447] { consortium.shares[2][at] ^= 1 }
+  consortium.mend(2, same_costs)
+  expect consortium == Consortium { ..first, downloaded: 1024 + 256 + 352 + 4448 }
 }
 
 // These files have no bad sectors, so the archive's copy of them mustn't either.
