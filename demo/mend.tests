@@ -3,6 +3,7 @@ import regenerating { Problem }
 import system { FakeLog, FakeStdout }
 import unix
 import ../src/ledger as ledgers
+import ../tests/memory
 import ../tests/rot { Archive, any_archive, sample }
 
 const same_costs: List<Int?> = [0, 0, 0, 0, 0, 0]
@@ -178,6 +179,24 @@ test "a stripe that's wrong with any helpers doesn't stop the mending" {
   for at in [1221, 4447] { consortium.shares[2][at] ^= 1 }
   consortium.mend(2, same_costs)
   expect consortium == Consortium { ..first, downloaded: 1024 + 256 + 352 + 4448 }
+}
+
+// README.md's steps, for a consortium with damage at several libraries.
+fn Consortium.mend_all(edit self, costs: [Int?]) {
+  for library in 0..costs.size { @mend(library, costs) }
+}
+
+test "with no helper to spare, a lost share and a flipped bit are both mended" {
+  code = Code.new(5, 3, 4, block_size: 256)
+  first = Consortium.of(Archive.new(memory.Consortium.new(code, sample().original.collection)))
+  var consortium = copy first
+  consortium.shares[4].clear()
+  if each(false, true) { consortium.ledgers[4].clear() }
+  consortium.shares[0][5] ^= 1
+  consortium.mend_all(same_costs[..5])
+  expect consortium.shares == first.shares and consortium.ledgers == first.ledgers
+  expect consortium.manifest == first.manifest
+  for library in [0, 4] { expect consortium.audit(library) == :healthy }
 }
 
 // These files have no bad sectors, so the archive's copy of them mustn't either.
