@@ -294,3 +294,31 @@ test "it patches every stripe that it can, and only fails if it can't rebuild ei
     expect consortium.shares == expected.shares and consortium.ledgers == expected.ledgers
   }
 }
+
+test "every library is mended if each stripe has enough good copies" (seed: u32) {
+  var rng = random.new(seed)
+  var archive = any_rot(edit rng)
+  costs = any_costs(edit rng, archive)
+  var consortium = Consortium.of(archive)
+
+  // A share that matches can have its ledger made again.
+  for library in 0..costs.size {
+    if archive.plain_audit(library).1 {
+      archive.ledgers[library].bytes = archive.original_ledgers[library]
+    }
+  }
+
+  var is_recoverable = true
+  for stripe in 0..archive.manifest.stripe_count() {
+    flaws = List.filled_by(costs.size, library => archive.plain_flaw(library, stripe))
+    if flaws.count(flaw => flaw is none) < archive.manifest.code.needed { is_recoverable = false }
+  }
+
+  consortium.mend_all(costs) catch _ {
+    expect not is_recoverable
+    return
+  }
+
+  expect consortium.shares == archive.original.shares
+  expect consortium.ledgers == archive.original_ledgers
+}
