@@ -9,6 +9,8 @@ A code has three numbers, with `1 <= needed <= helpers < libraries <= 256`. Each
 | 10, 6, 8 | 24% | 17% | 100% |
 | 20, 10, 15 | 14% | 10% | 100% |
 
+**Leave a helper to spare,** by making `helpers` at most `libraries - 2`. With (5, 3, 4), every repair needs all the other libraries, so one lost share and one flipped bit elsewhere can only be mended by downloading the whole collection. Each spare helper lets a repair do without one more library.
+
 ## Using it
 Add it with `stet add PATH_TO_THIS_FOLDER consortium/regenerating`.
 
@@ -66,7 +68,7 @@ fn main() {
 - **You do the reading and writing.** A source puts some of a stream's next bytes in `into` and returns how many, or 0 at the end. A sink appends. The calls above read each stream once and in order, so files, pipes and sockets all work.
 - **Keep the manifest with every share.** It has the code, the collection's size and the checksums. `json.encode` saves it with a check of its own, and `json.decode<Manifest>` fails with a `json.Error` if a value has changed or gone missing. That says nothing about the shares, so use another library's copy. The calls trust a `Manifest` in memory, so one whose fields you store or set yourself isn't checked.
 - **If one of these calls fails, throw away what it wrote.** Damage is found by checksum, after the last byte. A failure is your source's or sink's own, or a `Problem`, which names a damaged share's library.
-- **If a helper drops out,** plan again with `none` as its cost. The other slivers are still good. If too few helpers are left, but `needed` shares are, restore the collection and encode it again with the manifest's code.
+- **If a helper drops out,** plan again with `none` as its cost. The other slivers are still good. If too few helpers are left, but `needed` shares are, restore the collection and encode it again with the manifest's code. If shares have rotted too, see [When helpers run out](#when-helpers-run-out).
 
 demo/main.stet does all this with files:
 
@@ -93,6 +95,13 @@ To see it mend a flipped bit, run `stet run demo/mend.stet`.
 - **A patch names the stripe at which it stops.** A helper fails with `damaged_stripe` if its share is at fault, and `unsound_ledger` if its ledger is. `patch` fails with `unsound_ledger`, `wrong_patch_sliver` or `short_patch_sliver`. Both sides need the same list of stripes, in rising order.
 - **So give each stripe a patch of its own,** as the example does, or split a list that has failed. If a helper refuses a stripe, plan that stripe again without it, and keep the other slivers. Go on asking it for other stripes, or you can run out of helpers.
 - **A stripe can only be patched if its own part of the ledger is sound,** since nothing else could confirm it. That rules out an unchecked stripe, and also some damaged ones, because a stripe with missing bytes is damaged whatever its ledger says. `patch` finds that out before it reads the stripe's slivers, so the example only downloads each as it's asked for.
+
+### When helpers run out
+`mend` fails with `too_few_helpers` if patches can't mend a share, and too few of the others are healthy to rebuild it. The example's `mend_all` then takes these steps, which mend every library so long as each stripe is good at `needed` of them:
+1. Run `mend` at every library. While any of them succeeds, try the rest again, since they may now have the helpers that they lacked.
+2. If some are still stuck, `salvage` the collection. List the healthy libraries first, and then the stuck ones, whose good stripes still count. This downloads the whole collection.
+3. `encode` it again with the manifest's `code`. That gives the same shares as before, so keep the stored manifest.
+4. Give each stuck library its share, and run `mend` there again, to check it against the manifest and make its ledger if need be.
 
 ## Fetching a range
 `fetch` hands over one item without restoring the rest. Give it the libraries in order of preference, the offset of the item's first byte, counting from 0, and its length:

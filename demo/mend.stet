@@ -1,6 +1,6 @@
 // Audits a library's share and its ledger, and mends what has rotted. It's written to be copied.
 // Every library's files are in memory here, where yours would be on their own machines.
-import regenerating { Code, Manifest }
+import regenerating { Code, Manifest, Problem }
 
 const ledger_bytes_per_stripe = 20
 
@@ -13,7 +13,7 @@ data Consortium {
   manifest: Manifest,
   shares: List<List<u8>>,
   ledgers: List<List<u8>>,
-  // How many bytes have been sent from one library to another.
+  // How many bytes of slivers have been sent from one library to another.
   downloaded: Int = 0,
 }
 
@@ -59,6 +59,57 @@ fn Consortium.mend(edit self, library: Int, costs: [Int?]) {
   // An audit doesn't look at extra bytes after either file.
   @shares[library].truncate(@manifest.share_size())
   @ledgers[library].truncate(ledger_bytes_per_stripe * @manifest.stripe_count())
+}
+
+// Ends with every library's share and ledger as they were first made, or fails. It downloads the
+// whole collection if some library can't find enough helpers.
+fn Consortium.mend_all(edit self, costs: [Int?]) {
+  var healthy = List<Int>(), stuck = List.filled_by(@shares.size, library => library)
+
+  // A library that's mended may be the helper that another lacked, so the rest get another try.
+  loop {
+    tried = replace(edit stuck, [])
+    for library in tried {
+      @mend(library, costs) catch Problem.too_few_helpers(_, _) {
+        stuck.push(library)
+        continue
+      }
+
+      healthy.push(library)
+    }
+
+    if stuck.is_empty() { return }
+    if stuck == tried { break }
+  }
+
+  shares = @encode_again(healthy + stuck)
+  for library in stuck {
+    @shares[library] = shares[library]
+    @mend(library, costs)
+  }
+}
+
+// Salvages the collection from these libraries, and returns every share as it was first encoded.
+fn Consortium.encode_again(self, libraries: [Int]) -> List<List<u8>> {
+  var collection = List<u8>()
+  regenerating.salvage(
+    @manifest,
+    libraries,
+    (library, at, edit into) => read_at(@shares[library], at, edit into),
+    (library, at, edit into) => read_at(@ledgers[library], at, edit into),
+    (_, _, _) => {},
+    bytes => collection.extend(bytes),
+  )
+
+  // With the manifest's own code and block size, the stored manifest and ledgers still apply.
+  var shares = List.filled(@shares.size, List<u8>())
+  _ = regenerating.encode(
+    @manifest.code,
+    (at, edit into) => read_at(collection, at, edit into),
+    (library, bytes) => shares[library].extend(bytes),
+  )
+
+  shares
 }
 
 // If the share matches the manifest, then any stripe that isn't good is the ledger's fault.

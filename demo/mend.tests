@@ -1,5 +1,4 @@
 import random
-import regenerating { Problem }
 import system { FakeLog, FakeStdout }
 import unix
 import ../src/ledger as ledgers
@@ -181,11 +180,6 @@ test "a stripe that's wrong with any helpers doesn't stop the mending" {
   expect consortium == Consortium { ..first, downloaded: 1024 + 256 + 352 + 4448 }
 }
 
-// README.md's steps, for a consortium with damage at several libraries.
-fn Consortium.mend_all(edit self, costs: [Int?]) {
-  for library in 0..costs.size { @mend(library, costs) }
-}
-
 test "with no helper to spare, a lost share and a flipped bit are both mended" {
   code = Code.new(5, 3, 4, block_size: 256)
   first = Consortium.of(Archive.new(memory.Consortium.new(code, sample().original.collection)))
@@ -197,6 +191,32 @@ test "with no helper to spare, a lost share and a flipped bit are both mended" {
   expect consortium.shares == first.shares and consortium.ledgers == first.ledgers
   expect consortium.manifest == first.manifest
   for library in [0, 4] { expect consortium.audit(library) == :healthy }
+}
+
+test "a library that's mended helps one that was stuck" {
+  first = Consortium.of(sample())
+  var consortium = copy first
+  (consortium.shares[0], consortium.ledgers[0]) = ([], [])
+  for (library, at) in [(1, 5), (2, 1029)] { consortium.shares[library][at] ^= 1 }
+  consortium.mend_all(same_costs)
+  expect consortium == Consortium { ..first, downloaded: 2 * 1024 + 4448 }
+}
+
+test "the last resort prefers healthy shares to one whose ledger vouches for damage" {
+  first = Consortium.of(sample())
+  var consortium = copy first
+  consortium.shares[0][1220] ^= 1
+  consortium.vouch_for(0, stripe: 1)
+  consortium.mend_all([none, none, none, none, none, none])
+  expect consortium == first
+}
+
+test "the last resort changes nothing if a stripe has too few good copies" {
+  var before = Consortium.of(sample())
+  for library in 0..4 { before.shares[library][5] ^= 1 }
+  var consortium = copy before
+  expect consortium.mend_all(same_costs) fails Problem.too_few_copies(stripe: 0, good: 2, needed: 3)
+  expect consortium.shares == before.shares and consortium.ledgers == before.ledgers
 }
 
 // These files have no bad sectors, so the archive's copy of them mustn't either.
