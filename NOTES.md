@@ -14,7 +14,7 @@ None.
 8. A manifest that `encode` made, saved and read back unchanged, is always accepted.
 9. No code that's accepted makes a call ask for a buffer of more than 1 GiB.
 10. Salvage restores the collection exactly whenever each stripe is good at `needed` of the listed libraries.
-11. Salvage, fetch and patch never write a wrong byte, even when they go on to fail, and a healthy stripe is never called damaged. This relies on callers throwing away an unfinished ledger if its share changed while it was being made.
+11. Salvage, fetch and patch never write a wrong byte, even when they go on to fail, and a healthy stripe is never called damaged. This relies on callers throwing away an unfinished ledger if its share changed while it was being made, or an earlier version made it.
 12. A patch's slivers add up to exactly the size of the stripes that it mends.
 13. A fetched range is exactly the bytes that were encoded at those offsets.
 14. How much a fetch reads depends on the range and the code, and doesn't grow with the rest of the collection.

@@ -85,10 +85,11 @@ One flipped bit is enough for `restore` and `make_sliver` to refuse a whole shar
 2. If it still doesn't match, rebuild the whole share.
 3. If it matches, but some stripe isn't good, make the ledger again. That downloads nothing.
 
-To see it mend a flipped bit, run `stet run demo/mend.stet`.
+To see it mend a flipped bit, run `stet run demo/mend.stet`. It keeps every library's files in memory, and its comments say where yours would differ.
 
 - **`make_ledger` writes nothing for a short or damaged share.** It reads the share once to check it, and again to write the ledger. So wherever it's stopped, nothing that it wrote vouches for damage that the share had when it began, and the stripes that it didn't reach are just unchecked.
 - **Its source has to give the same bytes twice,** each time in order from offset 0. A file that nothing is writing to will do, but a pipe won't, and fails with `short_share`. If the share changes during the call, the call never succeeds with a wrong ledger, or writes the last part of one. That's the limit: the earlier parts may vouch for the changed bytes, and a salvage or a fetch would believe them. So only keep a ledger once its making has succeeded. With files, `io.save_with` does that for you, even in a power cut.
+- **An unfinished ledger from an earlier version may vouch for damage,** whether or not its share changed. Run `mend` once at each library that might have one, or delete any ledger that's shorter than 20 bytes for each stripe.
 - **`salvage` restores a collection from shares that have rotted.** It takes the manifest, the libraries in order of preference, a source for their shares and one for their ledgers, `report(library, stripe, flaw)` and a sink. Each stripe comes from the first `needed` libraries at which it's good, and each copy that's passed over is reported. At a stripe with too few, it fails with `too_few_copies`, having written all before it.
 - **What `salvage` and `patch` wrote is right even if they fail,** since they check each stripe first.
 - **Their sources have to heed the offset.** `audit`, `salvage`, `fetch` and both sides of a patch may skip forward in a share or a ledger, even past its end, but never go back. Return 0 past the end. Return 0 for a bad sector too, which loses only that stripe, where a failure would stop the call. Slivers are read in order, with no skips.
@@ -212,7 +213,7 @@ Proved, for every code and every size of collection:
 - **Exact payload.** Each sliver has the manifest's `sliver_size()` bytes, and the ones that `rebuild` reads add up to the size of the lost share. A collection is padded by less than one byte for each block of a stripe.
 - **Helpers.** `plan_repair` never chooses a dearer helper over an available cheaper one. It lists them cheapest first, and a tie goes to the lower number. It chooses the right number of different, available libraries, and never the lost one. It refuses only a bad library number, a list of costs of the wrong length, or too few available helpers.
 - **Damage.** `restore`, `make_sliver` and `rebuild` never succeed on a short share or sliver. They only succeed if each share that they read or rebuilt, and the collection that was restored, matches the manifest's checksums.
-- **Ledgers.** `make_ledger` writes nothing until a whole reading of the share has matched the manifest. It only writes a ledger's last part if its latest reading is whole, and matches too. The rule for judging a complete copy of a stripe calls it good just when its part of the ledger is sound and has its checksums, and damaged only when that part is sound and has others.
+- **Ledgers.** `make_ledger` writes nothing until a whole reading of the share has matched the manifest. It only writes a ledger's last part if its latest reading is whole, and matches too. That the parts are made from that reading is only tested. The rule for judging a complete copy of a stripe calls it good just when its part of the ledger is sound and has its checksums, and damaged only when that part is sound and has others.
 - **Salvage.** If the copies that it judged good are the ones that were stored, `salvage` only ever writes the start of the collection, even if it goes on to fail. It only succeeds once what it wrote has the manifest's size and checksums. That it tries every listed library before it gives up is only tested.
 - **Exact fetch.** If the copies that it judged good are the ones that were stored, `fetch` only ever writes the start of the range, even if it goes on to fail. It only succeeds once it has written the whole range. With a bad list or range, it writes nothing and never succeeds.
 - **What a fetch reads.** The only copies that it checks are the listed libraries' copies of the range's stripes, in order and none twice. With a bad list, or a bad or empty range, it checks none. That it reads nothing else is only tested.
@@ -225,7 +226,7 @@ The claims are at the top of each call, and src/format.stet defines a share and 
 
 Where the proofs stop:
 - **Telling a good copy from a bad one is only tested,** and salvages, fetches and patches all rely on it. The tests cover what goes into a stripe's checksums and a part's seal, that `make_ledger` writes the right parts, and that a call reads a copy and its part from the right offsets and judges it by the rule above. Nothing that `audit` reports or returns is proved.
-- **A fetch trusts the ledgers alone.** `salvage` ends by checking the whole collection against the manifest, but `fetch` can't. So a fetch can succeed with wrong bytes if a ledger is forged, or is an unfinished one whose share changed while it was being made.
+- **A fetch trusts the ledgers alone.** `salvage` ends by checking the whole collection against the manifest, but `fetch` can't. So a fetch can succeed with wrong bytes if a ledger is forged, or is an unfinished one that an earlier version made, or whose share changed while it was being made.
 - "Read" and "written" mean the package's own record of each stream. It's only tested that this is just what your source gave and your sink got, for the right library and offset, that a stream ends only when its source returns 0, and that a failure of your source or sink stops the call.
 - The proofs don't say that a call gets to the end of good input without refusing it or panicking. That's only tested, on every set of libraries in every code of up to 7, random codes of up to 12, and each library of a code of 256. Salvages, fetches and patches are tested on random codes and the largest ones, and salvages also on every set in every code of up to 6.
 - It's only tested that a patch's arithmetic gives the stripe that its ledger expects, and that the stripe is written at the right offset.
@@ -237,6 +238,8 @@ Also only tested:
 - Memory doesn't grow with the collection. Each call holds one stripe at a time, allocates as much for 500 stripes as for 2, and stays under 32 MiB on a collection of 4.4 GB. A salvage or a fetch also replaces its equations whenever its libraries change, and a salvage is within that limit when they change at every stripe.
 - Ledgers match a plain version of the format, and the example above matches a separate program.
 - With shares, ledgers and slivers that have rotted at random, audits, salvages, fetches and patches report, write and fail just as a comparison with the original bytes says they should. They never go back, and salvages, fetches and helpers read no stripe that they don't need, so a later library is only asked for one that the first `needed` can't give.
+- `make_ledger` reads in order, and goes back only once, to the start. It names a share that's short or damaged in either reading.
+- Nothing about the example of mending is proved. With shares and ledgers that have rotted at random, `mend` and `mend_all` end with them as first made, or fail. `mend` patches every stripe that it can, and downloads nothing more if that's enough. `mend_all` succeeds whenever each stripe has `needed` good copies.
 - A fetch that's refused names the right `Problem`, and for a range, the collection's size.
 - A damaged, stale or mislabeled share or sliver is noticed, and the right `Problem` is reported, even if the collection's pages end with checksums of their own.
 - A saved manifest's check is worked out as the format says, and covers every value. A manifest with a part that's missing or changed is refused, and one with any bit flipped is refused or reads back the same.
