@@ -31,6 +31,8 @@ pub fn make_ledger<E>(
   read_and_check_share(manifest, library, edit blocks.span(0, count), source)
   for stripe in 0..manifest.stripe_count() {
     invariant share.size == count * min(stripe * manifest.code.block_size, manifest.sliver_size())
+
+    // Each stripe so far has its part. Unless it's told so, an importer's proof searches for long.
     invariant ledger.bytes.size == ledgers.part_size * stripe and has_matched(manifest, library)
 
     blocks.narrow(width_of(manifest, stripe))
