@@ -87,7 +87,7 @@ test "an audit allocates nothing for a stripe, whether it's good, damaged or unc
   })
 }
 
-// A change of libraries replaces the solver, and test/rot_memory.stet has one at every stripe.
+// A change of libraries replaces the solver, and test/rot_memory.sh has one at every stripe.
 test "a salvage allocates nothing for a stripe that has the same libraries as the one before" {
   expect_same_memory(consortium => {
     ledgers = Archive.new(consortium).original_ledgers
