@@ -125,6 +125,24 @@ test "two stripes are patched though no one set of helpers has both" {
   expect consortium.files(5) == first.files(5) and consortium.downloaded == 2048
 }
 
+test "a lost share is patched by its ledger, though too few shares are healthy to rebuild it" {
+  first = Consortium.of(sample())
+  var consortium = copy first
+  consortium.shares[2].clear()
+  for (library, at) in [(0, 5), (1, 1029)] { consortium.shares[library][at] ^= 1 }
+  consortium.mend(2, same_costs)
+  expect consortium.files(2) == first.files(2) and consortium.downloaded == 4448
+}
+
+test "with the wrong number of costs, it fails, and downloads and changes nothing" {
+  var before = Consortium.of(sample())
+  before.shares[2][1220] ^= 1
+  var consortium = copy before
+  expect consortium.mend(2, same_costs[..5]) fails Problem.wrong_cost_count(given: 5, libraries: 6)
+  expect "{Problem.wrong_cost_count(5, 6)}" == "there are 5 costs for 6 libraries"
+  expect consortium == before
+}
+
 // Stripes 1 to 4 of share 2 are damaged, and its ledger can't confirm stripe 1.
 fn cut_with_a_rotted_ledger() -> Consortium {
   var consortium = Consortium.of(sample())
@@ -200,6 +218,20 @@ test "a library that's mended helps one that was stuck" {
   for (library, at) in [(1, 5), (2, 1029)] { consortium.shares[library][at] ^= 1 }
   consortium.mend_all(same_costs)
   expect consortium == Consortium { ..first, downloaded: 2 * 1024 + 4448 }
+}
+
+test "three libraries that have lost everything are only mended by the last resort" {
+  first = Consortium.of(sample())
+  var consortium = copy first
+  for library in 0..3 {
+    (consortium.shares[library], consortium.ledgers[library]) = ([], [])
+  }
+
+  expect consortium.mend(0, same_costs) fails Problem.too_few_helpers(available: 3, needed: 4)
+  expect "{Problem.too_few_helpers(3, 4)}" == "a repair needs 4 helpers, and has 3"
+
+  consortium.mend_all(same_costs)
+  expect consortium.shares == first.shares and consortium.ledgers == first.ledgers
 }
 
 test "the last resort prefers healthy shares to one whose ledger vouches for damage" {

@@ -154,6 +154,18 @@ test "damage in other stripes doesn't matter" {
   expect archive.passed_over == []
 }
 
+test "damage in the range's stripe matters, even outside the range" {
+  var archive = sample()
+  archive.shares[0].bytes[2024] ^= 1
+  problem = Problem.too_few_copies(stripe: 1, good: 2, needed: 3)
+  expect archive.fetch([0, 1, 2], 2500, 4) fails problem
+  expect "{problem}" == "stripe 1 needs 3 good copies, and has 2"
+  expect archive.written == [] and archive.passed_over == [(0, 1, :damaged)]
+
+  expect archive.fetch([0, 1, 2, 3], 2500, 4) == [241, 242, 243, 244]
+  expect archive.passed_over == [(0, 1, :damaged)]
+}
+
 test "a stripe with too few good copies is named, and the range before it is written" {
   var archive = sample()
   archive.shares[0].bytes[2048] ^= 1

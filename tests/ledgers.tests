@@ -49,6 +49,17 @@ test "high library and stripe numbers have the plain version's ledgers" {
   expect archive.ledgers[255].bytes == plain_ledger(archive.original, 255)
 }
 
+test "a part's seal tells stripe 65,536 from stripe 0" {
+  collection = List.filled_by(65_537, at => u8(at % 251))
+  var archive = Archive.new(Consortium.new(Code.new(2, 1, 1, block_size: 1), collection))
+  edit ledger = archive.ledgers[1].bytes
+  expect ledger.size == 1_310_740
+  expect codec.hex(ledger.last_items(20)) == "3a914ff20c15fd28bfce2c7a2034b57d0289d878"
+
+  ledger.copy_items(0, ledger.size - 20, 20)
+  expect archive.audit(1) == ([(65_536, :unchecked)], true)
+}
+
 test "an empty collection has empty ledgers" {
   expect Archive.new(Consortium.new(Code.new(6, 3, 4), [])).ledgers.all(file => file.bytes == [])
 }
@@ -159,6 +170,24 @@ test "a source that runs dry in the second reading, as a pipe does, gives a shor
     edit ledger,
   ) fails Problem.short_share(0)
   expect ledger == archive.ledgers[0].bytes[..20 * parts]
+}
+
+data Unreadable {}
+
+test "a source's failure in the second reading leaves just the start of the true ledger" {
+  archive = sample()
+  var readings = 0, ledger = List<u8>()
+  expect regenerating.make_ledger(
+    archive.manifest,
+    0,
+    (at, edit into) => {
+      if at == 0 { readings += 1 }
+      if readings == 2 and at == 2048 { fail Unreadable {} }
+      read_at(archive.original.shares[0], at, edit into)
+    },
+    bytes => ledger.extend(bytes),
+  ) fails Unreadable {}
+  expect ledger == archive.original_ledgers[0][..40]
 }
 
 test "the start of a ledger checks its own stripes, and leaves the others unchecked" {

@@ -148,6 +148,22 @@ test "a patch writes nothing that its own ledger can't confirm" {
   expect archive.patched == []
 }
 
+test "with empty slivers, a patch names its first helper, unless its own ledger is at fault" {
+  var archive = sample()
+  repair = regenerating.plan_repair(archive.manifest, 2, [0, 0, 0, 0, 0, 0])
+  expect repair.helpers == [0, 1, 3, 4]
+  short = Problem.short_patch_sliver(helper: 0, stripe: 1)
+  expect archive.patch(repair, [1]) fails short
+  expect "{short}" == "library 0's sliver ends early, at stripe 1"
+  expect archive.patched == []
+
+  archive.ledgers[2].bytes[25] ^= 1
+  unsound = Problem.unsound_ledger(library: 2, stripe: 1)
+  expect archive.patch(repair, [1]) fails unsound
+  expect "{unsound}" == "library 2's ledger can't check stripe 1"
+  expect archive.patched == [] and archive.slivers.all(sliver => sliver.asked == [])
+}
+
 test "a patch refuses a bad list before it reads anything, and does nothing for an empty one" {
   var (archive, repair) = ready_to_patch()
   for (stripes, problem) in bad_lists() {

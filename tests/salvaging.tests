@@ -36,6 +36,27 @@ test "a stripe with too few good copies is named, and all before it is written" 
     == [(0, 2, :damaged), (1, 2, :damaged), (2, 2, :damaged), (3, 2, :unchecked)]
 }
 
+test "a share that rots before it has a ledger can't be used, even for its healthy stripes" {
+  var archive = sample()
+  for library, at in [5, 1029, 2053, 3077] {
+    archive.shares[library].bytes[at] ^= 1
+    expect archive.make_ledger(library) fails Problem.damaged_share(library)
+    expect archive.written == []
+    archive.ledgers[library].bytes.clear()
+  }
+
+  for library in [4, 5] {
+    expect archive.make_ledger(library) == archive.ledgers[library].bytes
+  }
+
+  problem = Problem.too_few_copies(stripe: 0, good: 2, needed: 3)
+  expect archive.salvage(everyone) fails problem
+  expect "{problem}" == "stripe 0 needs 3 good copies, and has 2"
+  expect archive.written == []
+  expect archive.passed_over
+    == [(0, 0, :unchecked), (1, 0, :unchecked), (2, 0, :unchecked), (3, 0, :unchecked)]
+}
+
 test "a bad list of libraries is refused before anything is read" {
   var archive = sample()
   expect archive.salvage([4, 5]) fails Problem.too_few_shares(2, 3)
