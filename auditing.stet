@@ -100,35 +100,3 @@ pub fn audit<E>(
 
   found.size == manifest.share_size() and matches_share(manifest, library, found)
 }
-
-// Reads a library's copy of a stripe. Returns how many bytes it found, and why the copy isn't good.
-fn read_copy<E>(
-  code: Code,
-  owner: Owner,
-  stripe: Size,
-  edit into: [u8],
-  share: fn(Int, edit [u8]) -> Int fails E,
-  ledger: fn(Int, edit [u8]) -> Int fails E,
-) -> (Size, Flaw?) fails E {
-  // A copy is only good if it's all there, and matches its own part of the ledger.
-  claim if succeeds and result.1 is none {
-    result.0 == into.size
-      and last read_part(owner, stripe) returned some(listed)
-      and listed == Fingerprint.of(into)
-  } except [share, ledger]
-
-  filled = fill_from(offset_of(code, stripe), edit into, share)
-  if filled < into.size { return (filled, :damaged) }
-  (filled, ledgers.flaw_of(into, read_part(owner, stripe, ledger)))
-}
-
-// Returns what a ledger says of a stripe, or none if that part of it isn't sound.
-fn read_part<E>(
-  owner: Owner,
-  stripe: Size,
-  ledger: fn(Int, edit [u8]) -> Int fails E,
-) -> Fingerprint? fails E {
-  var part = [u8(0); ledgers.part_size]
-  filled = fill_from(stripe * ledgers.part_size, edit part, ledger)
-  owner.fingerprint_in(stripe, part[..filled])
-}

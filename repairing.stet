@@ -155,45 +155,9 @@ spec fn are_slivers(repair: Repair, collection: [u8], slivers: [Stream]) -> Bool
   }
 }
 
-// Works out a stripe of the lost share, from the blocks that the helpers sent.
-fn rebuild_stripe(edit blocks: Blocks, weights: [Row], sources: [u32]) {
-  proved require weights.size <= 256 and blocks.count == 2 * weights.size
-  proved require matrix.is_square(weights, weights.size) and are_first_blocks(sources, weights.size)
-  claim never allocates
-  claim never panics
-  claim blocks.count == old blocks.count and blocks.width == old blocks.width
-  claim every at in 0..blocks.width {
-    is_applied(weights, (old blocks).section(at), blocks.section(at), weights.size)
-  }
-
-  for row, factors in weights {
-    invariant every at in 0..blocks.width {
-      is_applied(weights, (old blocks).section(at), blocks.section(at), row)
-    }
-
-    spec before = blocks
-    blocks.combine(u32(weights.size + row), factors, sources)
-    prove every at in 0..blocks.width {
-      is_applied(weights, (old blocks).section(at), blocks.section(at), row + 1)
-    } by {
-      applies_row(weights, (old blocks).section(at), before.section(at), row, sources)
-    }
-  }
-}
-
 // The slivers have no checksums, and are only passed for the caller's claims.
 fn check_rebuilt(repair: Repair, _slivers: [Stream], share: Stream) fails Problem {
   claim succeeds == lists_share(repair.manifest, repair.lost, share.bytes)
 
   if not matches_share(repair.manifest, repair.lost, share) { fail :damaged_sliver }
-}
-
-fn first_blocks(count: Size) -> List<u32> {
-  claim are_first_blocks(result, count)
-
-  List.filled_by(count, at => u32(at))
-}
-
-spec fn are_first_blocks(blocks: [u32], count: Int) -> Bool {
-  blocks.size == count and every at, block in blocks { block == at }
 }

@@ -74,21 +74,6 @@ pub fn restore<E>(
   check_restored(manifest, chosen, shares, collection)
 }
 
-fn check_libraries(code: Code, libraries: [Int]) fails Problem {
-  claim succeeds == (code.are_libraries(libraries) and libraries.size >= code.needed)
-
-  for at, library in libraries {
-    invariant code.are_libraries(libraries[..at])
-
-    check_library(code, library)
-    if libraries[..at].has(library) { fail :repeated_library(library) }
-  }
-
-  if libraries.size < code.needed {
-    fail :too_few_shares(given: libraries.size, needed: code.needed)
-  }
-}
-
 spec fn are_shares(code: Code, chosen: [Int], collection: [u8], shares: [Stream]) -> Bool {
   shares.size == chosen.size
     and every slot, library in chosen { is_share(code, library, collection, shares[slot].bytes) }
@@ -103,98 +88,4 @@ fn check_restored(manifest: Manifest, chosen: [Int], shares: [Stream], collectio
 
   for slot, library in chosen { check_share(manifest, library, shares[slot]) }
   if not matches_collection(manifest, collection) { fail :wrong_manifest }
-}
-
-// Recovers a stripe's data, in a buffer that has room for it and then holds the chosen shares.
-type Solver {
-  weights: List<Row>,
-  columns: List<Column>,
-  chosen: List<Int>,
-  code: ProofOnly<Code>,
-  equations: ProofOnly<List<Row>>,
-}
-  claim @is_for(@code, @chosen)
-
-// The blocks that are known about one column of the matrix, and those to be worked out from them.
-type Column { known: List<u32>, unknown: List<u32> }
-
-// A column has d entries, and the shares give k equations for them. The other d - k equations say
-// what its bottom entries are. Those are zero in the columns on the right, and once these are
-// solved, symmetry gives them for the columns on the left.
-fn Solver.new(code: Code, chosen: [Int]) -> Solver {
-  proved require code.are_libraries(chosen) and chosen.size == code.needed
-  claim never panics
-  claim result.code == code and result.chosen == chosen
-
-  (k, d) = (code.needed, code.helpers)
-  equations = List.filled_by(d, at => {
-    if at < k { weights_of(code, chosen[at]) } else { matrix.unit_row(d, at) }
-  })
-
-  var columns = List<Column>()
-  for column in reverse 0..d {
-    invariant columns.size == d - column
-      and every at, plan in columns { is_plan(code, d - 1 - at, plan) }
-
-    entries = column_blocks(code, column)
-    var known = List.filled_by(k, slot => u32(code.data_blocks() + slot * d + column))
-    known.extend(entries[k..])
-
-    // The entries below the diagonal belong to another column too.
-    columns.push(Column { known, unknown: copy entries[..min(column + 1, k)] })
-  }
-
-  proof codes.shares_are_independent(code, chosen, equations)
-  Solver {
-    weights: solution(equations),
-    columns,
-    chosen,
-    code: proof_only(code),
-    equations: proof_only(equations),
-  }
-}
-
-fn Solver.solve(self, edit blocks: Blocks) {
-  spec first = old blocks
-  proved require blocks.count == @code.data_blocks() + @code.needed * @code.helpers
-  claim never allocates
-  claim never panics
-  claim blocks.count == first.count and blocks.width == first.width
-  claim every at in 0..blocks.width {
-    is_recovered(@code, @chosen, first.section(at), blocks.section(at))
-  }
-
-  for done, column in @columns {
-    spec index = @code.helpers - 1 - done
-
-    invariant @has_reached(first, blocks, index, 0)
-
-    for row, target in column.unknown {
-      invariant @has_reached(first, blocks, index, row)
-
-      spec before = blocks
-      proof plan_is_safe(@code, index, column, row)
-      blocks.combine(target, @weights[row][..column.known.size], column.known)
-      prove every at in 0..blocks.width {
-        is_solved(@code, @chosen, first.section(at), blocks.section(at), index, row + 1)
-      } by {
-        solves_entry(
-          self,
-          @code,
-          @chosen,
-          first.section(at),
-          before.section(at),
-          index,
-          column,
-          row,
-        )
-      }
-    }
-  }
-
-  prove every at in 0..blocks.width {
-    is_recovered(@code, @chosen, first.section(at), blocks.section(at))
-  } by {
-    solving_ends(@code, @chosen, first.section(at), blocks.section(at))
-  }
 }

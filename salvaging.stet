@@ -60,114 +60,3 @@ pub fn salvage<E>(
 
   if not matches_collection(manifest, collection) { fail Problem.wrong_manifest }
 }
-
-// Each copy that has been judged good is what its library was given for that stripe.
-spec fn are_good_copies_true(code: Code, collection: [u8]) -> Bool {
-  every read_copy(_, owner, stripe, bytes) returned found {
-    found.1 is not none or is_copy(code, owner.library, collection, stripe, bytes)
-  }
-}
-
-spec fn was_flawed(library: Int, stripe: Int) -> Bool {
-  any read_copy(_, owner, number) returned found {
-    owner.library == library and number == stripe and found.1 is not none
-  }
-}
-
-// Reads the first `needed` good copies of a stripe, or all that there are, into the buffer after
-// its room for the data. Lists their libraries in `chosen`.
-fn gather<E>(
-  code: Code,
-  manifest_check: Hash,
-  libraries: [Int],
-  stripe: Size,
-  edit chosen: List<Int>,
-  edit blocks: Blocks,
-  share: fn(Int, Int, edit [u8]) -> Int fails E,
-  ledger: fn(Int, Int, edit [u8]) -> Int fails E,
-  report: fn(Int, Int, Flaw) fails E,
-) fails E {
-  proved require code.are_libraries(libraries)
-  proved require blocks.count == code.data_blocks() + code.needed * code.helpers
-  claim blocks.count == old blocks.count and blocks.width == old blocks.width
-  claim if succeeds { code.are_libraries(chosen) and chosen.size <= code.needed }
-  claim if succeeds {
-    every original: List<u8> {
-      if are_good_copies_true(code, original) {
-        holds_copies(code, chosen, blocks, original, stripe)
-      }
-    }
-  }
-
-  claim every read_copy(_, _, number) returned _ { number == stripe } except [share, ledger, report]
-
-  // It only comes up short after trying every library, and it takes each copy that's good.
-  claim if succeeds and chosen.size < code.needed {
-    every library in libraries { chosen.has(library) or was_flawed(library, stripe) }
-  }
-
-  chosen.clear()
-  for tried, library in libraries {
-    invariant blocks.count == old blocks.count and blocks.width == old blocks.width
-    invariant code.are_libraries(chosen) and chosen.size < code.needed
-    invariant every earlier in chosen { libraries[..tried].has(earlier) }
-    invariant every earlier in libraries[..tried] {
-      chosen.has(earlier) or was_flawed(earlier, stripe)
-    }
-
-    invariant every read_copy(_, owner, number) returned _ {
-      number == stripe and libraries[..tried].has(owner.library)
-    }
-
-    invariant every original: List<u8> {
-      if are_good_copies_true(code, original) {
-        holds_copies(code, chosen, blocks, original, stripe)
-      }
-    }
-
-    // A copy that's passed over is overwritten by the next one.
-    (_, flaw) = read_copy(
-      code,
-      Owner { manifest_check, library },
-      stripe,
-      edit blocks.span(code.data_blocks() + chosen.size * code.helpers, code.helpers),
-      (at, edit into) => share(library, at, edit into),
-      (at, edit into) => ledger(library, at, edit into),
-    )
-    if flaw is some(why) { report(library, stripe, why) } else { chosen.push(library) }
-    if chosen.size == code.needed { return }
-  }
-}
-
-// Works out a stripe's data at the start of the buffer, and returns its size without the padding.
-fn solve_stripe(manifest: Manifest, stripe: Size, solver: Solver, edit blocks: Blocks) -> Size {
-  spec code = manifest.code
-  spec whole = code.data_blocks() * code.block_size
-  proved require solver.code == code and stripe < manifest.stripe_count()
-  proved require blocks.count == code.data_blocks() + code.needed * code.helpers
-  proved require blocks.width == width_of(manifest, stripe)
-  claim blocks.count == old blocks.count and blocks.width == old blocks.width
-  claim result == min(whole, manifest.size - stripe * whole) and result <= blocks.bytes.size
-  claim every original: List<u8> {
-    if original.size == manifest.size
-        and holds_copies(code, solver.chosen, old blocks, original, stripe) {
-      blocks.bytes[..result] == original[stripe * whole..stripe * whole + result]
-    }
-  }
-
-  solver.solve(edit blocks)
-  data_blocks = manifest.code.data_blocks()
-  size =
-    min(data_blocks * blocks.width, manifest.size - stripe * manifest.code.block_size * data_blocks)
-  proof stripe_has_room(manifest, stripe, blocks.width)
-  prove every original: List<u8> {
-    if original.size == manifest.size
-        and holds_copies(code, solver.chosen, old blocks, original, stripe) {
-      blocks.bytes[..size] == original[stripe * whole..stripe * whole + size]
-    }
-  } by {
-    stripe_is_exact(code, solver.chosen, old blocks, blocks, original, stripe)
-  }
-
-  size
-}

@@ -48,29 +48,6 @@ proof fn summary_is_sliver(code: Code, helper: Int, lost: Int, share: [u8], sliv
   }
 }
 
-// A cross section of the buffer still has its slivers' bytes, and then the first `rows` entries of
-// the weights times those.
-spec fn is_applied(weights: [Row], before: [u8], after: [u8], rows: Int) -> Bool {
-  count = weights.size
-  before.size == 2 * count
-    and after.size == before.size
-    and after[..count] == before[..count]
-    and every row in 0..rows {
-      entry(after, count + row) == entry(applied(weights, before[..count]), row)
-    }
-}
-
-proof fn applies_row(weights: [Row], first: [u8], now: [u8], row: Int, sources: [u32]) {
-  spec count = weights.size
-
-  require is_applied(weights, first, now, row), 0 <= row < count
-  require matrix.is_square(weights, count), are_first_blocks(sources, count)
-
-  claim is_applied(weights, first, combined(now, count + row, weights[row], sources), row + 1)
-
-  prove picked(now, sources) == now[..count]
-}
-
 // Each sliver's byte for one matrix.
 spec fn received(slivers: [Stream], at: Int) -> [u8] {
   opaque

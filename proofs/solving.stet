@@ -198,3 +198,26 @@ spec fn Solver.has_reached(self, first: Blocks, now: Blocks, column: Int, rows: 
     is_solved(@code, @chosen, first.section(at), now.section(at), column, rows)
   }
 }
+
+// A cross section of the buffer still has its slivers' bytes, and then the first `rows` entries of
+// the weights times those.
+spec fn is_applied(weights: [Row], before: [u8], after: [u8], rows: Int) -> Bool {
+  count = weights.size
+  before.size == 2 * count
+    and after.size == before.size
+    and after[..count] == before[..count]
+    and every row in 0..rows {
+      entry(after, count + row) == entry(applied(weights, before[..count]), row)
+    }
+}
+
+proof fn applies_row(weights: [Row], first: [u8], now: [u8], row: Int, sources: [u32]) {
+  spec count = weights.size
+
+  require is_applied(weights, first, now, row), 0 <= row < count
+  require matrix.is_square(weights, count), are_first_blocks(sources, count)
+
+  claim is_applied(weights, first, combined(now, count + row, weights[row], sources), row + 1)
+
+  prove picked(now, sources) == now[..count]
+}
