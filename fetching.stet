@@ -59,16 +59,12 @@ pub fn fetch<E>(
   check_range(manifest, offset, length)
   if length == 0 { return }
 
-  data_blocks = code.data_blocks()
-  stripe_size = data_blocks * code.block_size
+  stripe_size = code.data_blocks() * code.block_size
   end = offset + length
   (first_stripe, last_stripe) = (offset / stripe_size, (end - 1) / stripe_size)
 
-  manifest_check = manifests.check_of(manifest)
-  var solver = Solver.new(code, libraries[..code.needed])
-  var chosen = List<Int>(), fetched = PlainStream.new()
-  var blocks =
-    Blocks.new(data_blocks + code.needed * code.helpers, width_of(manifest, first_stripe))
+  var recoverer = Recoverer.new(manifest, libraries, width_of(manifest, first_stripe))
+  var fetched = PlainStream.new()
   for stripe in first_stripe..last_stripe + 1 {
     invariant fetched.bytes.size == min(max(stripe * stripe_size, offset), end) - offset
     invariant stripe == first_stripe
@@ -80,18 +76,11 @@ pub fn fetch<E>(
       }
     }
 
-    blocks.narrow(width_of(manifest, stripe))
-    gather(code, manifest_check, libraries, stripe, edit chosen, edit blocks, share, ledger, report)
-    if chosen.size < code.needed {
-      fail Problem.too_few_copies(stripe: stripe, good: chosen.size, needed: code.needed)
-    }
-
-    if chosen != solver.chosen { solver = Solver.new(code, chosen) }
-    size = solve_stripe(manifest, stripe, solver, edit blocks)
+    size = recoverer.recover(stripe, share, ledger, report)
 
     // The range may start or end inside this stripe.
     start = stripe * stripe_size
-    fetched.write(blocks.bytes[max(offset - start, 0)..min(end - start, size)], sink)
+    fetched.write(recoverer.blocks.bytes[max(offset - start, 0)..min(end - start, size)], sink)
   }
 }
 

@@ -33,29 +33,18 @@ pub fn salvage<E>(
   code = manifest.code
   check_libraries(code, libraries)
 
-  manifest_check = manifests.check_of(manifest)
-  data_blocks = code.data_blocks()
-  var solver = Solver.new(code, libraries[..code.needed])
-  var chosen = List<Int>(), collection = Stream.new()
-  var blocks = Blocks.new(data_blocks + code.needed * code.helpers, stripe_width(manifest, 0))
+  var recoverer = Recoverer.new(manifest, libraries, stripe_width(manifest, 0))
+  var collection = Stream.new()
   for stripe in 0..manifest.stripe_count() {
-    invariant collection.size == min(stripe * (data_blocks * code.block_size), manifest.size)
+    invariant collection.size == min(stripe * (code.data_blocks() * code.block_size), manifest.size)
     invariant every original: List<u8> {
       if original.size == manifest.size and are_good_copies_true(code, original) {
         collection.bytes == original[..collection.size]
       }
     }
 
-    blocks.narrow(width_of(manifest, stripe))
-    gather(code, manifest_check, libraries, stripe, edit chosen, edit blocks, share, ledger, report)
-    if chosen.size < code.needed {
-      fail Problem.too_few_copies(stripe: stripe, good: chosen.size, needed: code.needed)
-    }
-
-    // Only the latest solver is kept, since there could be a different one for every stripe.
-    if chosen != solver.chosen { solver = Solver.new(code, chosen) }
-    size = solve_stripe(manifest, stripe, solver, edit blocks)
-    collection.write(blocks.bytes[..size], sink)
+    size = recoverer.recover(stripe, share, ledger, report)
+    collection.write(recoverer.blocks.bytes[..size], sink)
   }
 
   if not matches_collection(manifest, collection) { fail Problem.wrong_manifest }

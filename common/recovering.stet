@@ -2,6 +2,66 @@ part of regenerating
 
 // How a salvage and a fetch get a stripe's data from the libraries at which it's good.
 
+// It recovers stripes in rising order, and keeps its buffer and its solver from one to the next.
+type Recoverer {
+  manifest: read Manifest,
+  manifest_check: Hash,
+  libraries: [Int],
+  chosen: List<Int>,
+  solver: Solver,
+  blocks: Blocks,
+}
+  claim @manifest.code.are_libraries(@libraries) and @solver.code == @manifest.code
+  claim @blocks.count
+    == @manifest.code.data_blocks() + @manifest.code.needed * @manifest.code.helpers
+
+// `width` is that of the first stripe's blocks, since no later stripe has wider ones.
+fn Recoverer.new(manifest: Manifest, libraries: [Int], width: Width) -> Recoverer {
+  proved require manifest.code.are_libraries(libraries) and libraries.size >= manifest.code.needed
+  proved require width <= manifest.code.block_size
+
+  code = manifest.code
+  Recoverer {
+    manifest,
+    manifest_check: manifests.check_of(manifest),
+    libraries,
+    chosen: [],
+    solver: Solver.new(code, libraries[..code.needed]),
+    blocks: Blocks.new(code.data_blocks() + code.needed * code.helpers, width),
+  }
+}
+
+// Works out a stripe's data at the start of `blocks`, and returns its size. It uses the first
+// `needed` of the libraries at which the stripe is good, and reports each copy that it passes over.
+fn Recoverer.recover<E>(
+  edit self,
+  stripe: Size,
+  share: fn(Int, Int, edit [u8]) -> Int fails E,
+  ledger: fn(Int, Int, edit [u8]) -> Int fails E,
+  report: fn(Int, Int, Flaw) fails E,
+) -> Size fails E | Problem {
+  code = @manifest.code
+  @blocks.narrow(width_of(@manifest, stripe))
+  gather(
+    code,
+    @manifest_check,
+    @libraries,
+    stripe,
+    edit @chosen,
+    edit @blocks,
+    share,
+    ledger,
+    report,
+  )
+  if @chosen.size < code.needed {
+    fail Problem.too_few_copies(stripe: stripe, good: @chosen.size, needed: code.needed)
+  }
+
+  // Only the latest solver is kept, since there could be a different one for every stripe.
+  if @chosen != @solver.chosen { @solver = Solver.new(code, @chosen) }
+  solve_stripe(@manifest, stripe, @solver, edit @blocks)
+}
+
 // Each copy that has been judged good is what its library was given for that stripe.
 spec fn are_good_copies_true(code: Code, collection: [u8]) -> Bool {
   every read_copy(_, owner, stripe, bytes) returned found {
