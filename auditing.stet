@@ -27,19 +27,19 @@ pub fn make_ledger<E>(
   owner = Owner.new(manifest, library)
   count = manifest.code.helpers
   var share = Stream.new(), ledger = PlainStream.new()
-  var blocks = Blocks.new(count, stripe_width(manifest, 0))
+  var blocks = Blocks.new(count, width_of_stripe(manifest, 0))
   read_and_check_share(manifest, library, edit blocks.span(0, count), source)
   for stripe in 0..manifest.stripe_count() {
-    invariant share.size == count * min(stripe * manifest.code.block_size, manifest.sliver_size())
+    invariant share.size == count * matrices_before(manifest, stripe)
 
     // Each stripe so far has its part. Unless it's told so, an importer's proof searches for long.
     invariant ledger.bytes.size == ledgers.part_size * stripe and has_matched(manifest, library)
 
-    blocks.narrow(width_of(manifest, stripe))
+    blocks.narrow(width_of_stripe(manifest, stripe))
     edit row = blocks.span(0, count)
     if share.fill(edit row, source) < row.size { fail Problem.short_share(library) }
     proof stripes_tile(manifest, stripe)
-    prove share.size == count * min((stripe + 1) * manifest.code.block_size, manifest.sliver_size())
+    prove share.size == count * matrices_before(manifest, stripe + 1)
 
     // The share may have changed since its first reading, and mustn't then get a whole ledger.
     if stripe == manifest.stripe_count() - 1 { check_share(manifest, library, share) }
@@ -63,12 +63,13 @@ fn read_and_check_share<E>(
 ) fails E | Problem {
   claim if succeeds { has_matched(manifest, library) }
 
-  (size, stripe_size) = (manifest.share_size(), manifest.code.helpers * manifest.code.block_size)
+  count = manifest.code.helpers
   var share = Stream.new()
-  for start in 0..size by stripe_size {
-    invariant share.size == min(start, size)
+  for stripe in 0..manifest.stripe_count() {
+    invariant share.size == count * matrices_before(manifest, stripe)
 
-    edit into = buffer[..min(stripe_size, size - start)]
+    proof stripes_tile(manifest, stripe)
+    edit into = buffer[..count * width_of_stripe(manifest, stripe)]
     if share.fill(edit into, source) < into.size { fail Problem.short_share(library) }
   }
 
@@ -89,9 +90,9 @@ pub fn audit<E>(
 
   owner = Owner.new(manifest, library)
   count = manifest.code.helpers
-  var found = Stream.new(), blocks = Blocks.new(count, stripe_width(manifest, 0))
+  var found = Stream.new(), blocks = Blocks.new(count, width_of_stripe(manifest, 0))
   for stripe in 0..manifest.stripe_count() {
-    blocks.narrow(width_of(manifest, stripe))
+    blocks.narrow(width_of_stripe(manifest, stripe))
     edit row = blocks.span(0, count)
     (filled, flaw) = read_copy(manifest.code, owner, stripe, edit row, share, ledger)
     found.record(row[..filled])

@@ -17,7 +17,6 @@ pub fn fetch<E>(
   report: fn(Int, Int, Flaw) fails E,
   sink: fn([u8]) fails E,
 ) fails E | Problem {
-  spec whole = manifest.code.data_blocks() * manifest.code.block_size
   spec is_allowed = manifest.code.are_libraries(libraries)
     and libraries.size >= manifest.code.needed
     and 0 <= offset <= offset + length <= manifest.size
@@ -41,9 +40,10 @@ pub fn fetch<E>(
 
   // It only reads a listed library's copy of a stripe that holds some of the range.
   claim before read_copy(_, owner, stripe) {
+    start = stripe * data_per_stripe(manifest.code)
     is_allowed
       and libraries.has(owner.library)
-      and max(offset, stripe * whole) < min(offset + length, (stripe + 1) * whole)
+      and max(offset, start) < min(offset + length, start + data_per_stripe(manifest.code))
   } except [share, ledger, report, sink]
 
   // It reads each such copy at most once, and never goes back to an earlier stripe.
@@ -59,14 +59,15 @@ pub fn fetch<E>(
   check_range(manifest, offset, length)
   if length == 0 { return }
 
-  stripe_size = code.data_blocks() * code.block_size
   end = offset + length
-  (first_stripe, last_stripe) = (offset / stripe_size, (end - 1) / stripe_size)
+  (first_stripe, last_stripe) = (stripe_holding(code, offset), stripe_holding(code, end - 1))
+  proof stripes_cover(manifest, first_stripe)
+  proof stripes_cover(manifest, last_stripe)
 
-  var recoverer = Recoverer.new(manifest, libraries, width_of(manifest, first_stripe))
+  var recoverer = Recoverer.new(manifest, libraries, first_stripe)
   var fetched = PlainStream.new()
   for stripe in first_stripe..last_stripe + 1 {
-    invariant fetched.bytes.size == min(max(stripe * stripe_size, offset), end) - offset
+    invariant fetched.bytes.size == min(max(stripe * data_per_stripe(code), offset), end) - offset
     invariant stripe == first_stripe
       or (last PlainStream.write(written) returned _ and written.bytes.size == fetched.bytes.size)
     invariant every read_copy(_, _, earlier) returned _ { earlier < stripe }
@@ -76,10 +77,12 @@ pub fn fetch<E>(
       }
     }
 
+    proof stripes_rise(code, first_stripe, stripe)
+    proof stripes_rise(code, stripe, last_stripe)
     size = recoverer.recover(stripe, share, ledger, report)
 
     // The range may start or end inside this stripe.
-    start = stripe * stripe_size
+    start = start_in_collection(code, stripe)
     fetched.write(recoverer.blocks.bytes[max(offset - start, 0)..min(end - start, size)], sink)
   }
 }

@@ -38,14 +38,14 @@ pub fn make_patch_sliver<E>(
   weights = weights_of(code, lost)
   count = weights.size
   sources = first_blocks(count)
-  var sliver = PlainStream.new(), blocks = Blocks.new(count + 1, width_of(manifest, first))
+  var sliver = PlainStream.new(), blocks = Blocks.new(count + 1, width_of_stripe(manifest, first))
   for done, stripe in stripes {
     invariant blocks.count == count + 1
       and sliver.bytes.size == total_width(manifest, stripes[..done])
     invariant done == 0
       or (last PlainStream.write(sent) returned _ and sent.bytes.size == sliver.bytes.size)
 
-    blocks.narrow(width_of(manifest, stripe))
+    blocks.narrow(width_of_stripe(manifest, stripe))
     (_, flaw) = read_copy(code, owner, stripe, edit blocks.span(0, count), share, ledger)
     match flaw {
       some(:damaged) => fail Problem.damaged_stripe(library: helper, stripe: stripe)
@@ -53,6 +53,8 @@ pub fn make_patch_sliver<E>(
       none => {}
     }
 
+    // Unless it's told this, an importer's proof searches for long.
+    prove total_width(manifest, stripes[..done + 1]) == sliver.bytes.size + blocks.width
     blocks.combine(u32(count), weights, sources)
     sliver.write(blocks.span(count, 1), sink)
   }
@@ -98,7 +100,7 @@ pub fn patch<E>(
   count = repair.helpers.size
   sources = first_blocks(count)
   var downloads = List.filled(count, Stream.new()), mended = PlainStream.new()
-  var blocks = Blocks.new(2 * count, width_of(manifest, first))
+  var blocks = Blocks.new(2 * count, width_of_stripe(manifest, first))
   spec var width = 0
   for done, stripe in stripes {
     invariant width == total_width(manifest, stripes[..done])
@@ -111,7 +113,7 @@ pub fn patch<E>(
     listed = read_part(owner, stripe, ledger)
       else fail Problem.unsound_ledger(library: repair.lost, stripe: stripe)
 
-    blocks.narrow(width_of(manifest, stripe))
+    blocks.narrow(width_of_stripe(manifest, stripe))
     spec earlier = downloads
     if read_stripe(repair.helpers, edit downloads, edit blocks, 0, 1, slivers) is some(helper) {
       fail Problem.short_patch_sliver(helper: helper, stripe: stripe)
@@ -121,7 +123,7 @@ pub fn patch<E>(
     rebuild_stripe(edit blocks, weights, sources)
     row = blocks.span(count, count)
     if Fingerprint.of(row) != listed { fail Problem.wrong_patch_sliver(stripe: stripe) }
-    mended.write(row, bytes => sink(offset_of(manifest.code, stripe), bytes))
+    mended.write(row, bytes => sink(start_in_share(manifest.code, stripe), bytes))
     spec width += blocks.width
   }
 }

@@ -14,9 +14,9 @@ pub module
 
 // The calls are in these parts, what they share is in common/, and the lemmas are in proofs/.
 part encoding, restoring, planning, repairing, auditing, salvaging, patching, fetching
-part common/checking, common/reading, common/solving, common/recovering
+part common/checking, common/numbering, common/reading, common/solving, common/recovering
 part proofs/encoding, proofs/repairing, proofs/solving, proofs/restoring
-part proofs/auditing, proofs/recovering, proofs/patching
+part proofs/numbering, proofs/recovering, proofs/patching
 
 import ./src/blocks { Blocks, Width, combined }
 import ./src/code as codes { column_blocks, position, weights_of }
@@ -38,24 +38,3 @@ pub type Manifest = manifests.Manifest
 pub type Hashes = manifests.Hashes
 pub type Flaw = ledgers.Flaw
 pub type Problem = problem.Problem
-
-// How wide the blocks are in the stripe that comes after `done` matrices.
-fn stripe_width(manifest: Manifest, done: Int) -> Width {
-  min(manifest.sliver_size() - done, manifest.code.block_size)
-}
-
-// How wide the blocks are in a stripe, by its number.
-fn width_of(manifest: Manifest, stripe: Int) -> Width {
-  require 0 <= stripe < manifest.stripe_count()
-  claim 0 < result <= manifest.code.block_size
-
-  stripe_width(manifest, stripe * manifest.code.block_size)
-}
-
-// Where a stripe starts in a share.
-fn offset_of(code: Code, stripe: Size) -> Int { stripe * code.block_size * code.helpers }
-
-spec fn is_between_stripes(manifest: Manifest, done: Int) -> Bool {
-  0 <= done <= manifest.sliver_size()
-    and (done == manifest.sliver_size() or done % manifest.code.block_size == 0)
-}

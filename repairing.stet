@@ -39,15 +39,16 @@ pub fn make_sliver<E>(
   count = weights.size
   sources = first_blocks(count)
   var share = Stream.new(), sliver = PlainStream.new()
-  var blocks = Blocks.new(count + 1, stripe_width(manifest, 0)), done = 0
-  while done < manifest.sliver_size() {
-    invariant is_between_stripes(manifest, done) and blocks.count == count + 1
+  var blocks = Blocks.new(count + 1, width_of_stripe(manifest, 0))
+  for stripe in 0..manifest.stripe_count() {
+    spec done = matrices_before(manifest, stripe)
+
+    invariant blocks.count == count + 1
     invariant sliver.bytes.size == done and share.size == done * count
     invariant is_summary(code, lost, share.bytes, sliver.bytes)
-    decreases manifest.sliver_size() - done
 
-    width = stripe_width(manifest, done)
-    blocks.narrow(width)
+    proof stripes_tile(manifest, stripe)
+    blocks.narrow(width_of_stripe(manifest, stripe))
     spec earlier = share.bytes
     edit row = blocks.span(0, count)
     if share.fill(edit row, source) < row.size { fail Problem.short_share(helper) }
@@ -56,7 +57,6 @@ pub fn make_sliver<E>(
     blocks.combine(u32(count), weights, sources)
     proof sliver_grows(code, lost, earlier, sliver.bytes, before, blocks, sources)
     sliver.write(blocks.span(count, 1), sink)
-    done += width
   }
 
   proof summary_is_sliver(code, helper, lost, share.bytes, sliver.bytes)
@@ -110,15 +110,15 @@ pub fn rebuild<E>(
   count = repair.helpers.size
   sources = first_blocks(count)
   var share = Stream.new(), slivers = List.filled(count, Stream.new())
-  var blocks = Blocks.new(2 * count, stripe_width(manifest, 0)), done = 0
-  while done < manifest.sliver_size() {
-    // Every stripe but the last is whole.
-    invariant is_between_stripes(manifest, done) and blocks.count == 2 * count
-    invariant is_rebuilt(code, weights, slivers, share.bytes, done)
-    decreases manifest.sliver_size() - done
+  var blocks = Blocks.new(2 * count, width_of_stripe(manifest, 0))
+  for stripe in 0..manifest.stripe_count() {
+    spec done = matrices_before(manifest, stripe)
 
-    width = stripe_width(manifest, done)
-    blocks.narrow(width)
+    invariant blocks.count == 2 * count
+    invariant is_rebuilt(code, weights, slivers, share.bytes, done)
+
+    proof stripes_tile(manifest, stripe)
+    blocks.narrow(width_of_stripe(manifest, stripe))
     spec earlier = slivers
     if read_stripe(repair.helpers, edit slivers, edit blocks, 0, 1, source) is some(helper) {
       fail Problem.short_sliver(helper)
@@ -128,9 +128,9 @@ pub fn rebuild<E>(
     rebuild_stripe(edit blocks, weights, sources)
     proof rebuilt_grows(code, weights, earlier, slivers, share.bytes, before, blocks, done)
     share.write(blocks.span(count, count), sink)
-    done += width
   }
 
+  spec done = manifest.sliver_size()
   prove is_rebuilt(code, weights, slivers, share.bytes, done)
   prove every collection: List<u8> {
     every lost: List<u8> {

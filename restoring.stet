@@ -34,18 +34,17 @@ pub fn restore<E>(
   solver = Solver.new(code, chosen)
   data_blocks = code.data_blocks()
   var collection = Stream.new(), shares = List.filled(code.needed, Stream.new())
-  var blocks = Blocks.new(data_blocks + code.needed * code.helpers, stripe_width(manifest, 0))
-  var done = 0
+  var blocks = Blocks.new(data_blocks + code.needed * code.helpers, width_of_stripe(manifest, 0))
   spec var padded: [u8] = []
-  while done < manifest.sliver_size() {
-    invariant is_between_stripes(manifest, done)
-      and blocks.count == data_blocks + code.needed * code.helpers
+  for stripe in 0..manifest.stripe_count() {
+    spec done = matrices_before(manifest, stripe)
+
+    invariant blocks.count == data_blocks + code.needed * code.helpers
     invariant is_restored(code, chosen, shares, padded, done)
     invariant collection.bytes == padded.first_items(manifest.size)
-    decreases manifest.sliver_size() - done
 
-    width = stripe_width(manifest, done)
-    blocks.narrow(width)
+    proof stripes_tile(manifest, stripe)
+    blocks.narrow(width_of_stripe(manifest, stripe))
     spec earlier = shares
     if read_stripe(chosen, edit shares, edit blocks, data_blocks, code.helpers, source)
         is some(library) {
@@ -60,7 +59,6 @@ pub fn restore<E>(
 
     // This leaves out the last stripe's padding.
     collection.write(blocks.span(0, data_blocks).first_items(manifest.size - collection.size), sink)
-    done += width
   }
 
   prove every original: List<u8> {

@@ -33,10 +33,10 @@ pub fn salvage<E>(
   code = manifest.code
   check_libraries(code, libraries)
 
-  var recoverer = Recoverer.new(manifest, libraries, stripe_width(manifest, 0))
+  var recoverer = Recoverer.new(manifest, libraries, first_stripe: 0)
   var collection = Stream.new()
   for stripe in 0..manifest.stripe_count() {
-    invariant collection.size == min(stripe * (code.data_blocks() * code.block_size), manifest.size)
+    invariant collection.size == min(stripe * data_per_stripe(code), manifest.size)
     invariant every original: List<u8> {
       if original.size == manifest.size and are_good_copies_true(code, original) {
         collection.bytes == original[..collection.size]
@@ -47,5 +47,6 @@ pub fn salvage<E>(
     collection.write(recoverer.blocks.bytes[..size], sink)
   }
 
+  proof stripes_cover(manifest, manifest.stripe_count())
   if not matches_collection(manifest, collection) { fail Problem.wrong_manifest }
 }

@@ -128,14 +128,14 @@ fn report_ledgers(manifest: Manifest, shares: [List<u8>]) {
 
   // With every other stripe of the last share missing, each stripe needs a new solver.
   last = shares.size - 1
-  stripe_size = manifest.code.helpers * manifest.code.block_size
+  share_bytes_per_stripe = manifest.code.helpers * manifest.code.block_size
   for (title, has_gaps) in [("salvage, last shares", false), ("salvage, with gaps", true)] {
     report(title, manifest.size, () => {
       regenerating.salvage(
         manifest,
         List.filled_by(shares.size, at => last - at),
         (library, at, edit into) => {
-          if has_gaps and library == last and at / stripe_size % 2 == 1 { return 0 }
+          if has_gaps and library == last and at / share_bytes_per_stripe % 2 == 1 { return 0 }
           read_at(shares[library], at, edit into)
         },
         (library, at, edit into) => read_at(ledgers[library], at, edit into),

@@ -68,7 +68,7 @@ fn read_copy<E>(
       and listed == Fingerprint.of(into)
   } except [share, ledger]
 
-  filled = fill_from(offset_of(code, stripe), edit into, share)
+  filled = fill_from(start_in_share(code, stripe), edit into, share)
   if filled < into.size { return (filled, :damaged) }
   (filled, ledgers.flaw_of(into, read_part(owner, stripe, ledger)))
 }

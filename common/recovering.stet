@@ -15,12 +15,12 @@ type Recoverer {
   claim @blocks.count
     == @manifest.code.data_blocks() + @manifest.code.needed * @manifest.code.helpers
 
-// `width` is that of the first stripe's blocks, since no later stripe has wider ones.
-fn Recoverer.new(manifest: Manifest, libraries: [Int], width: Width) -> Recoverer {
+fn Recoverer.new(manifest: Manifest, libraries: [Int], first_stripe: Size) -> Recoverer {
   proved require manifest.code.are_libraries(libraries) and libraries.size >= manifest.code.needed
-  proved require width <= manifest.code.block_size
+  proved require first_stripe == 0 or first_stripe < manifest.stripe_count()
 
   code = manifest.code
+  width = width_of_stripe(manifest, first_stripe)
   Recoverer {
     manifest,
     manifest_check: manifests.check_of(manifest),
@@ -40,8 +40,25 @@ fn Recoverer.recover<E>(
   ledger: fn(Int, Int, edit [u8]) -> Int fails E,
   report: fn(Int, Int, Flaw) fails E,
 ) -> Size fails E | Problem {
+  spec start = stripe * data_per_stripe((old @manifest).code)
+  proved require stripe < @manifest.stripe_count()
+  claim @manifest == old @manifest and @libraries == old @libraries
+  claim if succeeds {
+    result == min(data_per_stripe(@manifest.code), @manifest.size - start)
+      and 0 < result <= @blocks.bytes.size
+  }
+
+  // If each copy that a ledger vouched for is true to a collection, this is that collection's data.
+  claim if succeeds {
+    every original: List<u8> {
+      if original.size == @manifest.size and are_good_copies_true(@manifest.code, original) {
+        @blocks.bytes[..result] == original[start..start + result]
+      }
+    }
+  } except [share, ledger, report]
+
   code = @manifest.code
-  @blocks.narrow(width_of(@manifest, stripe))
+  @blocks.narrow(width_of_stripe(@manifest, stripe))
   gather(
     code,
     @manifest_check,
@@ -143,28 +160,28 @@ fn gather<E>(
 // Works out a stripe's data at the start of the buffer, and returns its size without the padding.
 fn solve_stripe(manifest: Manifest, stripe: Size, solver: Solver, edit blocks: Blocks) -> Size {
   spec code = manifest.code
-  spec whole = code.data_blocks() * code.block_size
+  spec start = stripe * data_per_stripe(code)
   proved require solver.code == code and stripe < manifest.stripe_count()
   proved require blocks.count == code.data_blocks() + code.needed * code.helpers
-  proved require blocks.width == width_of(manifest, stripe)
+  proved require blocks.width == width_of_stripe(manifest, stripe)
   claim blocks.count == old blocks.count and blocks.width == old blocks.width
-  claim result == min(whole, manifest.size - stripe * whole) and result <= blocks.bytes.size
+  claim result == min(data_per_stripe(code), manifest.size - start)
+    and 0 < result <= blocks.bytes.size
   claim every original: List<u8> {
     if original.size == manifest.size
         and holds_copies(code, solver.chosen, old blocks, original, stripe) {
-      blocks.bytes[..result] == original[stripe * whole..stripe * whole + result]
+      blocks.bytes[..result] == original[start..start + result]
     }
   }
 
   solver.solve(edit blocks)
-  data_blocks = manifest.code.data_blocks()
-  size =
-    min(data_blocks * blocks.width, manifest.size - stripe * manifest.code.block_size * data_blocks)
+  left = manifest.size - start_in_collection(manifest.code, stripe)
+  size = min(manifest.code.data_blocks() * blocks.width, left)
   proof stripe_has_room(manifest, stripe, blocks.width)
   prove every original: List<u8> {
     if original.size == manifest.size
         and holds_copies(code, solver.chosen, old blocks, original, stripe) {
-      blocks.bytes[..size] == original[stripe * whole..stripe * whole + size]
+      blocks.bytes[..size] == original[start..start + size]
     }
   } by {
     stripe_is_exact(code, solver.chosen, old blocks, blocks, original, stripe)
