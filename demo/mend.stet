@@ -4,8 +4,8 @@ import regenerating { Code, Manifest, Problem }
 
 const ledger_bytes_per_stripe = 20
 
-// A bad share may have a bad ledger too.
-type Health = healthy | bad_ledger | bad_share
+// A bad share lists the stripes that are known to be damaged. It may have a bad ledger too.
+type Health = healthy | bad_ledger | bad_share(List<Int>)
 
 data StillDamaged { library: Int }
 
@@ -39,12 +39,12 @@ fn main() {
 // that the job is done, so one follows each step.
 fn Consortium.mend(edit self, library: Int, costs: [Int?]) {
   var health = @audit(library)
-  if health is :bad_share {
-    @patch(library, costs)
+  if health is :bad_share(damaged) {
+    for stripe in damaged { @try_to_patch(library, stripe, costs) }
     health = @audit(library)
   }
 
-  if health is :bad_share {
+  if health is :bad_share(_) {
     @rebuild(library, costs)
     health = @audit(library)
   }
@@ -114,29 +114,19 @@ fn Consortium.encode_again(self, libraries: [Int]) -> List<List<u8>> {
 
 // If the share matches the manifest, then any stripe that isn't good is the ledger's fault.
 fn Consortium.audit(self, library: Int) -> Health {
-  var has_flaws = false
+  var damaged = List<Int>(), has_flaws = false
   matches = regenerating.audit(
     @manifest,
     library,
     (at, edit into) => read_at(@shares[library], at, edit into),
     (at, edit into) => read_at(@ledgers[library], at, edit into),
-    (_, _) => has_flaws = true,
+    (stripe, flaw) => {
+      has_flaws = true
+      if flaw is :damaged { damaged.push(stripe) }
+    },
   )
 
-  if not matches { :bad_share } else if has_flaws { :bad_ledger } else { :healthy }
-}
-
-fn Consortium.patch(edit self, library: Int, costs: [Int?]) {
-  var damaged = List<Int>()
-  _ = regenerating.audit(
-    @manifest,
-    library,
-    (at, edit into) => read_at(@shares[library], at, edit into),
-    (at, edit into) => read_at(@ledgers[library], at, edit into),
-    (stripe, flaw) => if flaw is :damaged { damaged.push(stripe) },
-  )
-
-  for stripe in damaged { @try_to_patch(library, stripe, costs) }
+  if not matches { :bad_share(damaged) } else if has_flaws { :bad_ledger } else { :healthy }
 }
 
 // Mends a stripe if a patch can, and otherwise leaves it for the next audit to find. Each stripe
