@@ -91,22 +91,19 @@ pub fn patch<E>(
   check_stripes(manifest, stripes)
   first = stripes.first() else return
 
-  equations = repair.helpers.map(helper => weights_of(manifest.code, helper))
-  proof codes.helpers_are_independent(manifest.code, repair.helpers, equations)
-  weights = solution(equations)
-
   // The buffer holds a block from each helper, and then a stripe of the share.
   owner = Owner.new(manifest, repair.lost)
   count = repair.helpers.size
   sources = first_blocks(count)
   var downloads = List.filled(count, Stream.new()), mended = PlainStream.new()
   var blocks = Blocks.new(2 * count, width_of_stripe(manifest, first))
+  var weights = List<Row>()
   spec var width = 0
   for done, stripe in stripes {
     invariant width == total_width(manifest, stripes[..done])
     invariant blocks.count == 2 * count and mended.bytes.size == count * width
     invariant downloads.size == count and are_as_long(downloads, width)
-    invariant done == 0 or has_downloaded(count, width)
+    invariant done == 0 or (has_downloaded(count, width) and matrix.is_square(weights, count))
     invariant done == 0
       or (last PlainStream.write(share) returned _ and share.bytes.size == mended.bytes.size)
 
@@ -114,9 +111,19 @@ pub fn patch<E>(
       else fail Problem.unsound_ledger(library: repair.lost, stripe: stripe)
 
     blocks.narrow(width_of_stripe(manifest, stripe))
+
+    // Unless it's told this, the proof searches for long.
+    prove total_width(manifest, stripes[..done + 1]) == width + blocks.width
     spec earlier = downloads
     if read_stripe(repair.helpers, edit downloads, edit blocks, 0, 1, slivers) is some(helper) {
       fail Problem.short_patch_sliver(helper: helper, stripe: stripe)
+    }
+
+    // Solving waits until here, so it costs little to ask whether the ledger can check a stripe.
+    if done == 0 {
+      equations = repair.helpers.map(helper => weights_of(manifest.code, helper))
+      proof codes.helpers_are_independent(manifest.code, repair.helpers, equations)
+      weights = solution(equations)
     }
 
     proof downloads_grow(earlier, downloads, blocks, width)

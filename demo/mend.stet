@@ -1,11 +1,17 @@
 // Audits a library's share and its ledger, and mends what has rotted. It's written to be copied.
 // Every library's files are in memory here, where yours would be on their own machines.
-import regenerating { Code, Manifest, Problem }
+import regenerating { Code, Manifest, Problem, Repair }
 
 const ledger_bytes_per_stripe = 20
 
 // A bad share lists the stripes that are known to be damaged. It may have a bad ledger too.
 type Health = healthy | bad_ledger | bad_share(List<Int>)
+
+// What a sliver is for: a rebuild, or a patch of one stripe.
+type Extent = whole_share | stripe(Int)
+
+// The slivers that have been downloaded, by helper.
+type Slivers = Map<Int, List<u8>>
 
 data StillDamaged { library: Int }
 
@@ -132,60 +138,90 @@ fn Consortium.audit(self, library: Int) -> Health {
 // Mends a stripe if a patch can, and otherwise leaves it for the next audit to find. Each stripe
 // has its own plan, since a helper that's bad at one may be needed for another.
 fn Consortium.try_to_patch(edit self, library: Int, stripe: Int, take costs: List<Int?>) {
-  var slivers = Map<Int, List<u8>>(), offset = 0, mended = List<u8>()
+  var slivers = Slivers()
+  {
+    var repair = regenerating.plan_repair(@manifest, library, costs)
+    if not @can_confirm(repair, stripe) { return }
+    @download(edit repair, :stripe(stripe), edit costs, edit slivers)
+    if @patch(repair, stripe, slivers) { return }
 
-  // A wrong sliver doesn't show whose it was, so after one, each library is left out in turn.
-  var suspect = -1
-  while mended.is_empty() and suspect < costs.size {
-    offers = List.filled_by(costs.size, other => if other == suspect { none } else { costs[other] })
-    repair = regenerating.plan_repair(@manifest, library, offers) catch :too_few_helpers(_, _) {
-      break
+    // A wrong sliver doesn't show whose it was, so each helper is left out in turn.
+    for suspect in repair.helpers {
+      cost = replace(edit costs[suspect], none)
+      var retry = regenerating.plan_repair(@manifest, library, costs)
+      @download(edit retry, :stripe(stripe), edit costs, edit slivers)
+      if @patch(retry, stripe, slivers) { return }
+      costs[suspect] = cost
     }
+  } catch Problem.too_few_helpers(_, _) {}
+}
 
-    regenerating.patch(
-      repair,
-      [stripe],
-      // Slivers are downloaded on demand, so a stripe that the ledger can't confirm costs nothing.
-      (helper, at, edit into) => {
-        if not slivers.has(helper) {
-          // A helper that refuses the stripe sends nothing, so its sliver is short.
-          slivers[helper] = @make_patch_sliver(helper, library, stripe) catch _ { [] }
-        }
-
-        read_at(slivers[helper], at, edit into)
-      },
-      (at, edit into) => read_at(@ledgers[library], at, edit into),
-      (at, bytes) => (offset, mended) = (at, copy bytes),
-    ) catch problem {
-      match problem {
-        :short_patch_sliver(helper, _) => costs[helper] = none  // The other slivers are kept.
-        :wrong_patch_sliver(_) => suspect += 1
-        :unsound_ledger(_, _) => break
-        else => fail problem
-      }
+// Whether the library's ledger could confirm a patch. If not, its slivers aren't worth downloading.
+// `patch` looks at the ledger before it reads a sliver, so it can be asked with empty ones.
+fn Consortium.can_confirm(self, repair: Repair, stripe: Int) -> Bool {
+  regenerating.patch(
+    repair,
+    [stripe],
+    (_, _, edit _) => 0,
+    (at, edit into) => read_at(@ledgers[repair.lost], at, edit into),
+    (_, _) => {},
+  ) catch problem {
+    match problem {
+      :unsound_ledger(_, _) => return false
+      :short_patch_sliver(_, _) => {}
+      else => fail problem
     }
   }
 
-  for _, sliver in slivers { @downloaded += sliver.size }
-  if mended.is_empty() { return }
-  @shares[library].grow_to(offset + mended.size, 0)  // The share may have been cut short.
-  @shares[library][offset..offset + mended.size].copy_from(mended)
+  true
 }
 
-// The old share is only replaced once the new one has matched. With files, use `io.save_with`.
-fn Consortium.rebuild(edit self, library: Int, take costs: List<Int?>) {
-  var slivers = Map<Int, List<u8>>()
-  var repair = regenerating.plan_repair(@manifest, library, costs)
+// Writes the stripe in place, or returns false if a sliver is wrong.
+fn Consortium.patch(edit self, repair: Repair, stripe: Int, slivers: Slivers) -> Bool {
+  edit share = @shares[repair.lost]
+  regenerating.patch(
+    repair,
+    [stripe],
+    (helper, at, edit into) => read_at(slivers[helper], at, edit into),
+    (at, edit into) => read_at(@ledgers[repair.lost], at, edit into),
+    (at, bytes) => {
+      share.grow_to(at + bytes.size, 0)  // The share may have been cut short.
+      share[at..at + bytes.size].copy_from(bytes)
+    },
+  ) catch :wrong_patch_sliver(_) {
+    return false
+  }
+
+  true
+}
+
+// Downloads those of a repair's slivers that aren't here yet. If a helper refuses, this takes it
+// out of the costs and plans the repair again, keeping the other slivers.
+fn Consortium.download(
+  edit self,
+  edit repair: Repair,
+  extent: Extent,
+  edit costs: [Int?],
+  edit slivers: Slivers,
+) {
   while repair.helpers.first_where(helper => not slivers.has(helper)) is some(helper) {
-    slivers[helper] = @make_sliver(helper, library) catch :short_share(_) | :damaged_share(_) {
-      // Plan again without this helper, and keep the other slivers.
+    slivers[helper] = @make_sliver(helper, repair.lost, extent) catch :short_share(_)
+        | :damaged_share(_)
+        | :damaged_stripe(_, _)
+        | :unsound_ledger(_, _) {
       costs[helper] = none
-      repair = regenerating.plan_repair(@manifest, library, costs)
+      repair = regenerating.plan_repair(@manifest, repair.lost, costs)
       continue
     }
 
     @downloaded += slivers[helper].size
   }
+}
+
+// The old share is only replaced once the new one has matched. With files, use `io.save_with`.
+fn Consortium.rebuild(edit self, library: Int, take costs: List<Int?>) {
+  var repair = regenerating.plan_repair(@manifest, library, costs), slivers = Slivers()
+  @download(edit repair, :whole_share, edit costs, edit slivers)
 
   var share = List<u8>()
   regenerating.rebuild(
@@ -210,31 +246,27 @@ fn Consortium.make_ledger(edit self, library: Int) {
   @ledgers[library] = ledger
 }
 
-// A helper would run these two on its own machine, and send either its sliver or its `Problem`.
-fn Consortium.make_sliver(self, helper: Int, lost: Int) -> List<u8> {
+// A helper would run this on its own machine, and send either its sliver or its `Problem`.
+fn Consortium.make_sliver(self, helper: Int, lost: Int, extent: Extent) -> List<u8> {
   var sliver = List<u8>()
-  regenerating.make_sliver(
-    @manifest,
-    helper,
-    lost,
-    (at, edit into) => read_at(@shares[helper], at, edit into),
-    bytes => sliver.extend(bytes),
-  )
-
-  sliver
-}
-
-fn Consortium.make_patch_sliver(self, helper: Int, lost: Int, stripe: Int) -> List<u8> {
-  var sliver = List<u8>()
-  regenerating.make_patch_sliver(
-    @manifest,
-    helper,
-    lost,
-    [stripe],
-    (at, edit into) => read_at(@shares[helper], at, edit into),
-    (at, edit into) => read_at(@ledgers[helper], at, edit into),
-    bytes => sliver.extend(bytes),
-  )
+  match extent {
+    :whole_share => regenerating.make_sliver(
+      @manifest,
+      helper,
+      lost,
+      (at, edit into) => read_at(@shares[helper], at, edit into),
+      bytes => sliver.extend(bytes),
+    )
+    :stripe(stripe) => regenerating.make_patch_sliver(
+      @manifest,
+      helper,
+      lost,
+      [stripe],
+      (at, edit into) => read_at(@shares[helper], at, edit into),
+      (at, edit into) => read_at(@ledgers[helper], at, edit into),
+      bytes => sliver.extend(bytes),
+    )
+  }
 
   sliver
 }
