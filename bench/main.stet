@@ -2,6 +2,7 @@
 // restoring, salvaging and fetching, and otherwise in bytes of a share.
 import random
 import regenerating { Code, Manifest }
+import ../test/support/sources { read_at }
 
 data Usage {}
 
@@ -9,12 +10,6 @@ Usage is Shown {
   fn text(self) -> Text {
     "usage: bench MEBIBYTES LIBRARIES NEEDED HELPERS [BLOCK_SIZE]"
   }
-}
-
-fn read_at(bytes: [u8], at: Int, edit into: [u8]) -> Int {
-  count = min(into.size, bytes.size - at)
-  into[..count].copy_from(bytes[at..at + count])
-  count
 }
 
 // Prints the best of three runs.

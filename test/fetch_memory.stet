@@ -2,7 +2,8 @@
 // Byte i of the collection is i mod 251. With this code each share is the same as the collection,
 // so only the ledger has to be stored.
 import regenerating { Code, Manifest }
-import unix
+import ./support/peak { check_peak_memory }
+import ./support/sources { read_at }
 
 const size = 4_400_000_000
 const block_size = 4096
@@ -10,22 +11,13 @@ const block_size = 4096
 // This has a block that starts with any byte.
 const pattern: List<u8> = List.filled_by(251 + block_size, at => u8(at % 251))
 
-// The ledger takes 21 MB of this.
-const memory_limit = 32 << 20
-
 data WrongAnswer { offset: Int }
 data WrongRead { at: Int }
-data TooMuchMemory { peak: Int }
 
 fn read_pattern(at: Int, edit into: [u8]) -> Int {
+  if at >= size { return 0 }
   count = min(min(into.size, size - at), block_size)
   into[..count].copy_from(pattern[at % 251..][..count])
-  count
-}
-
-fn read_at(bytes: [u8], at: Int, edit into: [u8]) -> Int {
-  count = min(into.size, bytes.size - at)
-  into[..count].copy_from(bytes[at..at + count])
   count
 }
 
@@ -60,7 +52,5 @@ fn main() {
   // The first of these bytes is 73.
   check_fetch(manifest, ledger, 4_350_000_000, 10_000, 4_349_997_056, 4_350_013_439)
   check_fetch(manifest, ledger, 1, size - 2, 0, size - 1)
-
-  :ok(_, _, peak) = Process.resource_usage() else panic("the peak memory is known")
-  if peak > memory_limit { fail TooMuchMemory { peak } }
+  check_peak_memory("fetch")
 }

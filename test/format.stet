@@ -4,6 +4,7 @@
 import codec
 import regenerating { Code }
 import sha256
+import ./support/sources { read_at }
 
 data FormatChanged { needed: Int, helpers: Int }
 
@@ -13,11 +14,7 @@ fn expect_fingerprint(code: Code, expected: Str) {
   var shares = List.filled(code.libraries, List<u8>())
   _ = regenerating.encode(
     code,
-    (at, edit into) => {
-      count = min(into.size, collection.size - at)
-      into[..count].copy_from(collection[at..at + count])
-      count
-    },
+    (at, edit into) => read_at(collection, at, edit into),
     (library, bytes) => shares[library].extend(bytes),
   )
 

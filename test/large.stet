@@ -1,14 +1,9 @@
 // Runs the built package on more data, and on larger codes, than the other tests have time for.
 import random
 import regenerating { Code, Manifest }
+import ./support/sources { read_at }
 
 data Mismatch { what: Text }
-
-fn read_at(bytes: [u8], at: Int, edit into: [u8]) -> Int {
-  count = min(into.size, bytes.size - at)
-  into[..count].copy_from(bytes[at..at + count])
-  count
-}
 
 // Loses the last share and rebuilds it, and then restores from the last shares, which aren't plain
 // copies of the data.

@@ -1,26 +1,16 @@
 // Streams a collection of over 4 GiB through the built package, and checks its peak memory. The
 // collection is all zeros, and so are its shares and slivers, so nothing has to be stored.
 import regenerating { Code }
-import unix
+import ./support/peak { check_peak_memory }
+import ./support/sources { zeros }
 
 const size = 4_400_000_001
 
-// The buffers are about 1 MiB, and the rest is room for the runtime.
-const memory_limit = 32 << 20
-
 data WrongSize { call: Text, written: Int }
-data TooMuchMemory { call: Text, peak: Int }
-
-fn zeros(total: Int, at: Int, edit into: [u8]) -> Int {
-  count = min(into.size, total - at)
-  into[..count].fill(0)
-  count
-}
 
 fn check(call: Str, written: Int, expected: Int) {
   if written != expected { fail WrongSize { call, written } }
-  :ok(_, _, peak) = Process.resource_usage() else panic("the peak memory is known")
-  if peak > memory_limit { fail TooMuchMemory { call, peak } }
+  check_peak_memory(call)
 }
 
 fn main() {

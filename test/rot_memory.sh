@@ -4,5 +4,5 @@ set -eu
 
 folder=$(mktemp -d)
 trap 'rm -rf "$folder"' EXIT
-stet build bench/rot_memory.stet -o "$folder/rot_memory"
+stet build slow/rot_memory.stet -o "$folder/rot_memory"
 "$folder/rot_memory"

@@ -1,33 +1,20 @@
 // Audits, salvages and patches a collection of over 4 GiB, and checks the built package's peak
 // memory. Every other stripe of library 0 is damaged. The collection is all zeros, and so are its
 // shares and slivers, so only the ledgers have to be stored.
+//
+// It takes over a minute on the development build that a script in test/ gets, so the gate runs it
+// optimized, by test/rot_memory.sh.
 import regenerating { Code }
-import unix
+import ../test/support/peak { check_peak_memory }
+import ../test/support/sources { read_at, zeros }
 
 const size = 4_400_000_001
 
-// The buffers are about 1 MiB, and the rest is room for the runtime.
-const memory_limit = 32 << 20
-
 data WrongAnswer { call: Text }
-data TooMuchMemory { call: Text, peak: Int }
-
-fn zeros(total: Int, at: Int, edit into: [u8]) -> Int {
-  count = min(into.size, total - at)
-  into[..count].fill(0)
-  count
-}
-
-fn read_at(bytes: [u8], at: Int, edit into: [u8]) -> Int {
-  count = min(into.size, bytes.size - at)
-  into[..count].copy_from(bytes[at..at + count])
-  count
-}
 
 fn check(call: Str, is_right: Bool) {
   if not is_right { fail WrongAnswer { call } }
-  :ok(_, _, peak) = Process.resource_usage() else panic("the peak memory is known")
-  if peak > memory_limit { fail TooMuchMemory { call, peak } }
+  check_peak_memory(call)
 }
 
 // A share's bytes, with library 0's damage.
