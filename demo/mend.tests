@@ -2,8 +2,8 @@ import random
 import system { FakeLog, FakeStdout }
 import unix
 import ../src/ledger as ledgers
-import ../tests/memory
-import ../tests/rot { Archive, any_archive, sample }
+import ../tests/helpers/encoded_collections { Encoded }
+import ../tests/helpers/archives { Archive, any_archive, sample }
 
 const same_costs: List<Int?> = [0, 0, 0, 0, 0, 0]
 
@@ -200,7 +200,7 @@ test "a stripe that's wrong with any helpers doesn't stop the mending" {
 
 test "with no helper to spare, a lost share and a flipped bit are both mended" {
   code = Code.new(5, 3, 4, block_size: 256)
-  first = Consortium.of(Archive.new(memory.Consortium.new(code, sample().original.collection)))
+  first = Consortium.of(Archive.new(Encoded.new(code, sample().original.collection)))
   var consortium = copy first
   consortium.shares[4].clear()
   if each(false, true) { consortium.ledgers[4].clear() }

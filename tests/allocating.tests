@@ -1,55 +1,55 @@
 // Each call asks for the same memory for a collection of 2 stripes as for one of 500.
 import regenerating { Code }
 import sim
-import ./memory { Consortium, noise, read_at }
-import ./rot { Archive }
+import ./helpers/encoded_collections { Encoded, noise, read_at }
+import ./helpers/archives { Archive }
 
 // The last stripe is narrower than the others.
-fn sample(stripes: Size) -> Consortium {
-  Consortium.new(Code.new(5, 2, 3, block_size: 4), noise(20 * stripes - 7))
+fn sample(stripes: Size) -> Encoded {
+  Encoded.new(Code.new(5, 2, 3, block_size: 4), noise(20 * stripes - 7))
 }
 
-fn expect_same_memory<E>(measure: fn(Consortium) -> Int fails E) {
+fn expect_same_memory<E>(measure: fn(Encoded) -> Int fails E) {
   expect measure(sample(500)) == measure(sample(2))
 }
 
 test "encoding allocates nothing for a stripe" {
-  expect_same_memory(consortium => sim.bytes_allocated(() => {
+  expect_same_memory(encoded => sim.bytes_allocated(() => {
     _ = regenerating.encode(
-      consortium.manifest.code,
-      (at, edit into) => read_at(consortium.collection, at, edit into),
+      encoded.manifest.code,
+      (at, edit into) => read_at(encoded.collection, at, edit into),
       (_, _) => {},
     )
   }))
 }
 
 test "restoring allocates nothing for a stripe" {
-  expect_same_memory(consortium => sim.bytes_allocated(() => {
+  expect_same_memory(encoded => sim.bytes_allocated(() => {
     regenerating.restore(
-      consortium.manifest,
+      encoded.manifest,
       [0, 4],
-      (library, at, edit into) => read_at(consortium.shares[library], at, edit into),
+      (library, at, edit into) => read_at(encoded.shares[library], at, edit into),
       _ => {},
     )
   }))
 }
 
 test "a helper allocates nothing for a stripe" {
-  expect_same_memory(consortium => sim.bytes_allocated(() => {
+  expect_same_memory(encoded => sim.bytes_allocated(() => {
     regenerating.make_sliver(
-      consortium.manifest,
+      encoded.manifest,
       3,
       4,
-      (at, edit into) => read_at(consortium.shares[3], at, edit into),
+      (at, edit into) => read_at(encoded.shares[3], at, edit into),
       _ => {},
     )
   }))
 }
 
 test "the newcomer allocates nothing for a stripe" {
-  expect_same_memory(consortium => {
-    repair = consortium.plan(4, [1, 2, 3])
-    slivers = consortium.slivers(repair)
+  expect_same_memory(encoded => {
+    repair = encoded.plan(4, [1, 2, 3])
+    slivers = encoded.slivers(repair)
     sim.bytes_allocated(() => {
       regenerating.rebuild(
         repair,
@@ -61,11 +61,11 @@ test "the newcomer allocates nothing for a stripe" {
 }
 
 test "making a ledger allocates nothing for a stripe" {
-  expect_same_memory(consortium => sim.bytes_allocated(() => {
+  expect_same_memory(encoded => sim.bytes_allocated(() => {
     regenerating.make_ledger(
-      consortium.manifest,
+      encoded.manifest,
       3,
-      (at, edit into) => read_at(consortium.shares[3], at, edit into),
+      (at, edit into) => read_at(encoded.shares[3], at, edit into),
       _ => {},
     )
   }))
@@ -73,13 +73,13 @@ test "making a ledger allocates nothing for a stripe" {
 
 test "an audit allocates nothing for a stripe, whether it's good, damaged or unchecked" {
   (share, ledger) = each((3, 3), (2, 3), (3, 2))
-  expect_same_memory(consortium => {
-    ledgers = Archive.new(consortium).original_ledgers
+  expect_same_memory(encoded => {
+    ledgers = Archive.new(encoded).original_ledgers
     sim.bytes_allocated(() => {
       _ = regenerating.audit(
-        consortium.manifest,
+        encoded.manifest,
         3,
-        (at, edit into) => read_at(consortium.shares[share], at, edit into),
+        (at, edit into) => read_at(encoded.shares[share], at, edit into),
         (at, edit into) => read_at(ledgers[ledger], at, edit into),
         (_, _) => {},
       )
@@ -89,16 +89,16 @@ test "an audit allocates nothing for a stripe, whether it's good, damaged or unc
 
 // A change of libraries replaces the solver, and test/rot_memory.sh has one at every stripe.
 test "a salvage allocates nothing for a stripe that has the same libraries as the one before" {
-  expect_same_memory(consortium => {
-    ledgers = Archive.new(consortium).original_ledgers
+  expect_same_memory(encoded => {
+    ledgers = Archive.new(encoded).original_ledgers
     sim.bytes_allocated(() => {
       regenerating.salvage(
-        consortium.manifest,
+        encoded.manifest,
         [0, 2, 4],
         (library, at, edit into) => if library == 2 {
           0
         } else {
-          read_at(consortium.shares[library], at, edit into)
+          read_at(encoded.shares[library], at, edit into)
         },
         (library, at, edit into) => read_at(ledgers[library], at, edit into),
         (_, _, _) => {},
@@ -109,18 +109,18 @@ test "a salvage allocates nothing for a stripe that has the same libraries as th
 }
 
 test "neither side of a patch allocates anything for a stripe" {
-  expect_same_memory(consortium => {
-    ledgers = Archive.new(consortium).original_ledgers
-    stripes = List.filled_by(consortium.manifest.stripe_count(), stripe => stripe)
-    repair = consortium.plan(4, [1, 2, 3])
-    slivers = consortium.slivers(repair)
+  expect_same_memory(encoded => {
+    ledgers = Archive.new(encoded).original_ledgers
+    stripes = List.filled_by(encoded.manifest.stripe_count(), stripe => stripe)
+    repair = encoded.plan(4, [1, 2, 3])
+    slivers = encoded.slivers(repair)
     sim.bytes_allocated(() => {
       regenerating.make_patch_sliver(
-        consortium.manifest,
+        encoded.manifest,
         3,
         4,
         stripes,
-        (at, edit into) => read_at(consortium.shares[3], at, edit into),
+        (at, edit into) => read_at(encoded.shares[3], at, edit into),
         (at, edit into) => read_at(ledgers[3], at, edit into),
         _ => {},
       )
@@ -136,15 +136,15 @@ test "neither side of a patch allocates anything for a stripe" {
 }
 
 test "a fetch allocates nothing for a stripe that has the same libraries as the one before" {
-  expect_same_memory(consortium => {
-    ledgers = Archive.new(consortium).original_ledgers
+  expect_same_memory(encoded => {
+    ledgers = Archive.new(encoded).original_ledgers
     sim.bytes_allocated(() => {
       regenerating.fetch(
-        consortium.manifest,
+        encoded.manifest,
         [0, 4],
         1,
-        consortium.collection.size - 2,
-        (library, at, edit into) => read_at(consortium.shares[library], at, edit into),
+        encoded.collection.size - 2,
+        (library, at, edit into) => read_at(encoded.shares[library], at, edit into),
         (library, at, edit into) => read_at(ledgers[library], at, edit into),
         (_, _, _) => {},
         _ => {},

@@ -1,7 +1,7 @@
 import random
 import regenerating { Code, Flaw, Problem }
-import ./memory { Consortium }
-import ./rot { Archive, any_archive, sample }
+import ./helpers/encoded_collections { Encoded }
+import ./helpers/archives { Archive, any_archive, sample }
 
 fn flagged(stripes: [Int], flaw: Flaw) -> List<(Int, Flaw)> {
   stripes.map(stripe => (stripe, flaw))
@@ -42,8 +42,7 @@ test "a bad sector in a ledger loses only its own stripe" {
 }
 
 test "missing bytes aren't made up from what was left in the buffer" {
-  var archive =
-    Archive.new(Consortium.new(Code.new(3, 1, 1, block_size: 4), List.filled(12, u8(0))))
+  var archive = Archive.new(Encoded.new(Code.new(3, 1, 1, block_size: 4), List.filled(12, u8(0))))
   archive.shares[0].bad_sector = (4, 8)
   expect archive.audit(0) == (flagged([1], :damaged), false)
 }
@@ -70,7 +69,7 @@ test "swapped parts of a ledger leave their two stripes unchecked" {
 }
 
 test "an empty collection has a clean audit" {
-  var archive = Archive.new(Consortium.new(Code.new(6, 3, 4), []))
+  var archive = Archive.new(Encoded.new(Code.new(6, 3, 4), []))
   expect archive.audit(0) == ([], true)
 }
 

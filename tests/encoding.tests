@@ -3,18 +3,18 @@ import json
 import random
 import regenerating { Code, Manifest, Problem }
 import xxh
-import ./memory { Consortium, any_consortium, noise, read_at, rebuild }
-import ./plain
+import ./helpers/encoded_collections { Encoded, any_encoded, noise, read_at, rebuild }
+import ./helpers/plain_format
 
-fn expect_plain_shares(consortium: Consortium) {
-  manifest = consortium.manifest
+fn expect_plain_shares(encoded: Encoded) {
+  manifest = encoded.manifest
   code = manifest.code
-  expect manifest.size == consortium.collection.size
-  expect manifest.checksum == crc.crc32c(0, consortium.collection)
-  expect manifest.hashes.collection == xxh.xxh64(consortium.collection).be_bytes()
-  for library, share in consortium.shares {
+  expect manifest.size == encoded.collection.size
+  expect manifest.checksum == crc.crc32c(0, encoded.collection)
+  expect manifest.hashes.collection == xxh.xxh64(encoded.collection).be_bytes()
+  for library, share in encoded.shares {
     expect share
-      == plain.share(code.needed, code.helpers, code.block_size, library, consortium.collection)
+      == plain_format.share(code.needed, code.helpers, code.block_size, library, encoded.collection)
     expect share.size == manifest.share_size()
     expect manifest.share_checksums[library] == crc.crc32c(0, share)
     expect manifest.hashes.shares[library] == xxh.xxh64(share).be_bytes()
@@ -24,24 +24,24 @@ fn expect_plain_shares(consortium: Consortium) {
 // Shares are kept for decades, so a change to these bytes is a change of format.
 test "a small collection has the shares that were worked out by hand" {
   // The matrix is [[1, 2], [2, 4]], and library x has the weights [x ^ 1, x].
-  consortium = Consortium.new(Code.new(4, 2, 2), [1, 2, 4])
-  expect consortium.shares == [[1, 2], [2, 4], [7, 14], [4, 8]]
+  encoded = Encoded.new(Code.new(4, 2, 2), [1, 2, 4])
+  expect encoded.shares == [[1, 2], [2, 4], [7, 14], [4, 8]]
 }
 
 test "every size up to three stripes is encoded as the plain version does it" {
   code = Code.new(5, 2, 3, block_size: 3)
-  for size in 0..=45 { expect_plain_shares(Consortium.new(code, noise(size))) }
+  for size in 0..=45 { expect_plain_shares(Encoded.new(code, noise(size))) }
 }
 
 test "any code is encoded as the plain version does it" (seed: u32) {
   var rng = random.new(seed)
-  expect_plain_shares(any_consortium(edit rng))
+  expect_plain_shares(any_encoded(edit rng))
 }
 
 test "each of 256 libraries has the plain version's share" {
   (needed, helpers) = each((1, 1), (1, 2), (2, 2), (3, 5), (6, 8), (10, 15))
   code = Code.new(256, needed, helpers, block_size: 2)
-  expect_plain_shares(Consortium.new(code, noise(3 * code.data_blocks() - 1)))
+  expect_plain_shares(Encoded.new(code, noise(3 * code.data_blocks() - 1)))
 }
 
 test "a source isn't read again once it has ended" {
@@ -70,7 +70,7 @@ test "a sink's failure reaches the caller" {
 }
 
 test "a manifest is saved as JSON, and an impossible one isn't read" {
-  manifest = Consortium.new(Code.new(3, 1, 2, block_size: 4), "").manifest
+  manifest = Encoded.new(Code.new(3, 1, 2, block_size: 4), "").manifest
   saved = json.encode(manifest)
 
   // This is ef46db3751d8e999, the published XXH64 of no bytes.

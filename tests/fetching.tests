@@ -1,7 +1,7 @@
 import random
 import regenerating { Code, Flaw, Problem }
-import ./memory { Consortium, noise, shuffled, subsets }
-import ./rot { Archive, any_archive, sample }
+import ./helpers/encoded_collections { Encoded, noise, shuffled, subsets }
+import ./helpers/archives { Archive, any_archive, sample }
 
 const everyone: List<Int> = [0, 1, 2, 3, 4, 5]
 
@@ -105,7 +105,7 @@ test "an empty range calls no source and no sink" {
 }
 
 test "an empty collection has just the empty range" {
-  var archive = Archive.new(Consortium.new(Code.new(6, 3, 4, block_size: 256), []))
+  var archive = Archive.new(Encoded.new(Code.new(6, 3, 4, block_size: 256), []))
   expect archive.fetch(everyone, 0, 0) == []
   expect did_nothing(archive)
   expect archive.fetch(everyone, 0, 1) fails Problem.no_such_range(0, 1, 0)
@@ -115,7 +115,7 @@ test "an empty collection has just the empty range" {
 // A stripe holds 10 bytes, so these end before, at and after the end of a stripe.
 test "every range of a small collection is exact" {
   collection = noise(each(1, 9, 10, 11, 26, 30))
-  var archive = Archive.new(Consortium.new(Code.new(5, 2, 3, block_size: 2), collection))
+  var archive = Archive.new(Encoded.new(Code.new(5, 2, 3, block_size: 2), collection))
   for from in 0..=collection.size {
     for to in from..=collection.size {
       expect archive.fetch([4, 1], from, to - from) == collection[from..to]
@@ -125,7 +125,7 @@ test "every range of a small collection is exact" {
 
 test "a fetch reads the same however much of the collection follows" {
   code = Code.new(6, 3, 4, block_size: 256)
-  var small = sample(), large = Archive.new(Consortium.new(code, pattern(0, 200_000)))
+  var small = sample(), large = Archive.new(Encoded.new(code, pattern(0, 200_000)))
   expect small.fetch(everyone, 4000, 3000) == large.fetch(everyone, 4000, 3000)
   for library in everyone {
     for (a, b) in [(small.shares, large.shares), (small.ledgers, large.ledgers)] {

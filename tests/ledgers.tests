@@ -5,19 +5,19 @@ import json
 import random
 import regenerating { Code, Problem }
 import xxh
-import ./memory { Consortium, any_consortium, noise, read_at }
-import ./rot { Archive, any_archive, sample }
+import ./helpers/encoded_collections { Encoded, any_encoded, noise, read_at }
+import ./helpers/archives { Archive, any_archive, sample }
 
 data Saved { check: [u8; 8] }
 
 Saved is json.Json
 
 // This follows README.md, and has no code in common with the package.
-fn plain_ledger(consortium: Consortium, library: Int) -> List<u8> {
-  code = consortium.manifest.code
-  check = json.decode<Saved>(json.encode(consortium.manifest)).check
+fn plain_ledger(encoded: Encoded, library: Int) -> List<u8> {
+  code = encoded.manifest.code
+  check = json.decode<Saved>(json.encode(encoded.manifest)).check
   var ledger = List<u8>(), number: u64 = 0
-  for stripe in consortium.shares[library].chunks(code.helpers * code.block_size) {
+  for stripe in encoded.shares[library].chunks(code.helpers * code.block_size) {
     var part = List<u8>()
     part.put_be32(crc.crc32c(0, stripe))
     part.put_be64(xxh.xxh64(stripe))
@@ -30,14 +30,14 @@ fn plain_ledger(consortium: Consortium, library: Int) -> List<u8> {
 }
 
 test "README.md's ledger is the one that a separate program worked out" {
-  archive = Archive.new(Consortium.new(Code.new(3, 1, 1, block_size: 4), "stripes"))
+  archive = Archive.new(Encoded.new(Code.new(3, 1, 1, block_size: 4), "stripes"))
   expect codec.hex(archive.ledgers[2].bytes[..20]) == "f69736356622b49e81321f578783948266dbba00"
   expect codec.hex(archive.ledgers[2].bytes[20..]) == "899bde698d19875d1ab2e0213372efae600874b9"
 }
 
 test "any code has the plain version's ledgers" (seed: u32) {
   var rng = random.new(seed)
-  archive = Archive.new(any_consortium(edit rng))
+  archive = Archive.new(any_encoded(edit rng))
   for library, ledger in archive.ledgers {
     expect ledger.bytes == plain_ledger(archive.original, library)
     expect ledger.bytes.size == 20 * archive.manifest.stripe_count()
@@ -45,13 +45,13 @@ test "any code has the plain version's ledgers" (seed: u32) {
 }
 
 test "high library and stripe numbers have the plain version's ledgers" {
-  archive = Archive.new(Consortium.new(Code.new(256, 1, 1, block_size: 1), noise(300)))
+  archive = Archive.new(Encoded.new(Code.new(256, 1, 1, block_size: 1), noise(300)))
   expect archive.ledgers[255].bytes == plain_ledger(archive.original, 255)
 }
 
 test "a part's seal tells stripe 65,536 from stripe 0" {
   collection = List.filled_by(65_537, at => u8(at % 251))
-  var archive = Archive.new(Consortium.new(Code.new(2, 1, 1, block_size: 1), collection))
+  var archive = Archive.new(Encoded.new(Code.new(2, 1, 1, block_size: 1), collection))
   edit ledger = archive.ledgers[1].bytes
   expect ledger.size == 1_310_740
   expect codec.hex(ledger.last_items(20)) == "3a914ff20c15fd28bfce2c7a2034b57d0289d878"
@@ -61,7 +61,7 @@ test "a part's seal tells stripe 65,536 from stripe 0" {
 }
 
 test "an empty collection has empty ledgers" {
-  expect Archive.new(Consortium.new(Code.new(6, 3, 4), [])).ledgers.all(file => file.bytes == [])
+  expect Archive.new(Encoded.new(Code.new(6, 3, 4), [])).ledgers.all(file => file.bytes == [])
 }
 
 test "extra bytes after a share don't change its ledger" {
@@ -106,11 +106,11 @@ test "a fetch and a salvage are exact if a ledger is kept after its making faile
 }
 
 test "nothing is written for a share with any byte damaged" {
-  consortium = Consortium.new(Code.new(5, 2, 3, block_size: 3), noise(37))
-  var share = copy consortium.shares[3], ledger = List<u8>()
+  encoded = Encoded.new(Code.new(5, 2, 3, block_size: 3), noise(37))
+  var share = copy encoded.shares[3], ledger = List<u8>()
   share[each(0..24)] ^= 1
   expect regenerating.make_ledger(
-    consortium.manifest,
+    encoded.manifest,
     3,
     (at, edit into) => read_at(share, at, edit into),
     bytes => ledger.extend(bytes),

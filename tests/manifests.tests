@@ -4,10 +4,10 @@ import json { Tree }
 import random
 import regenerating { Code, Manifest, Problem }
 import xxh
-import ./memory { Consortium, any_consortium }
+import ./helpers/encoded_collections { Encoded, any_encoded }
 
-fn sample() -> Consortium {
-  Consortium.new(Code.new(6, 3, 4, block_size: 256), List.filled_by(10_000, at => u8(at % 251)))
+fn sample() -> Encoded {
+  Encoded.new(Code.new(6, 3, 4, block_size: 256), List.filled_by(10_000, at => u8(at % 251)))
 }
 
 fn expect_refused(saved: [u8]) { expect json.decode<Manifest>(saved) fails json.Error { .. } }
@@ -51,7 +51,7 @@ fn paths_in(tree: Tree) -> List<List<Text>> {
 
 test "a manifest is refused if any part of it is missing or null" (seed: u32) {
   var rng = random.new(seed)
-  saved = json.parse(json.encode(any_consortium(edit rng).manifest)).tree()
+  saved = json.parse(json.encode(any_encoded(edit rng).manifest)).tree()
   for path in paths_in(saved) {
     steps = path.map(step => step[..])
     var damaged = copy saved
@@ -75,8 +75,8 @@ test "a manifest with any one bit flipped is refused, or reads back the same" {
 
 test "a manifest is refused if any part of it comes from another" (seed: u32) {
   var rng = random.new(seed)
-  saved = json.parse(json.encode(any_consortium(edit rng).manifest)).tree()
-  var other = json.parse(json.encode(any_consortium(edit rng).manifest)).tree()
+  saved = json.parse(json.encode(any_encoded(edit rng).manifest)).tree()
+  var other = json.parse(json.encode(any_encoded(edit rng).manifest)).tree()
   for path in paths_in(saved) {
     steps = path.map(step => step[..])
     value = other.edit_at(steps, found => copy found) else continue
@@ -106,7 +106,7 @@ test "a manifest is checked inside a caller's own record too" {
 
 test "any manifest that's saved reads back the same" (seed: u32) {
   var rng = random.new(seed)
-  manifest = any_consortium(edit rng).manifest
+  manifest = any_encoded(edit rng).manifest
   expect json.decode<Manifest>(json.encode(manifest)) == manifest
 }
 
@@ -119,13 +119,13 @@ fn rearranged(tree: Tree) -> Tree {
 }
 
 test "other spacing, another order of fields and an unknown field aren't damage" {
-  var consortium = sample()
-  saved = json.parse(json.encode(consortium.manifest)).tree()
-  consortium.manifest = json.decode<Manifest>(json.pretty(rearranged(saved).json()))
-  expect consortium.restore([3, 4, 5]) == consortium.collection
+  var encoded = sample()
+  saved = json.parse(json.encode(encoded.manifest)).tree()
+  encoded.manifest = json.decode<Manifest>(json.pretty(rearranged(saved).json()))
+  expect encoded.restore([3, 4, 5]) == encoded.collection
 
-  consortium.shares[4][1000] ^= 0x01
-  expect consortium.restore([3, 4, 5]) fails Problem.damaged_share(4)
+  encoded.shares[4][1000] ^= 0x01
+  expect encoded.restore([3, 4, 5]) fails Problem.damaged_share(4)
 }
 
 // Works out a saved manifest's check from README.md's words.
@@ -146,12 +146,12 @@ fn plain_check(text: Str) -> Text {
 // Manifests are kept for decades, so a change to this is a change of format.
 test "a manifest's check is worked out as README.md says" (seed: u32) {
   var rng = random.new(seed)
-  saved = json.encode(any_consortium(edit rng).manifest)
+  saved = json.encode(any_encoded(edit rng).manifest)
   expect json.parse(saved).at("check").text() == plain_check(saved)
 }
 
 test "a manifest whose buffer could pass 1 GiB is refused, even if its check is right" {
-  saved = json.encode(Consortium.new(Code.new(20, 10, 15, block_size: 256), "abcd").manifest)
+  saved = json.encode(Encoded.new(Code.new(20, 10, 15, block_size: 256), "abcd").manifest)
   largest = saved.replace(`"block_size":256`, `"block_size":3408704`)
   expect json.decode<Manifest>(largest.replace(plain_check(saved), plain_check(largest))) succeeds
   too_large = saved.replace(`"block_size":256`, `"block_size":3408705`)

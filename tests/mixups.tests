@@ -4,8 +4,8 @@ import json
 import random
 import regenerating { Code, Flaw, Manifest, Problem }
 import xxh
-import ./memory { Consortium, noise, rebuild, shuffled }
-import ./rot { Archive }
+import ./helpers/encoded_collections { Encoded, noise, rebuild, shuffled }
+import ./helpers/archives { Archive }
 
 // Many formats end each page or record with a checksum of it.
 type Seal = unsealed | parity | crc32 | crc32c | crc64 | xxh64
@@ -30,16 +30,16 @@ fn page(contents: [u8], seal: Seal = :crc32c) -> List<u8> {
 
 test "an older edition's share is refused, though its pages end with their own checksums" {
   code = Code.new(6, 3, 4)
-  older = Consortium.new(code, page("The deed goes to Ann.") + page(noise(500)))
-  var current = Consortium.new(code, page("The deed goes to Bob.") + page(noise(500)))
+  older = Encoded.new(code, page("The deed goes to Ann.") + page(noise(500)))
+  var current = Encoded.new(code, page("The deed goes to Bob.") + page(noise(500)))
   current.shares[0] = older.shares[0]
   expect current.restore([0, 1, 2]) fails Problem.damaged_share(0)
 }
 
 test "a manifest that has lost its hashes can't vouch for an older edition's share" {
   code = Code.new(3, 1, 1)
-  var current = Consortium.new(code, page("new text"))
-  current.shares[0] = Consortium.new(code, page("old text")).shares[0]
+  var current = Encoded.new(code, page("new text"))
+  current.shares[0] = Encoded.new(code, page("old text")).shares[0]
   saved = json.encode(current.manifest)
   expect json.decode<Manifest>(saved.replace("hashes", "iashes")) fails json.Error { .. }
 
@@ -49,21 +49,21 @@ test "a manifest that has lost its hashes can't vouch for an older edition's sha
 }
 
 test "swapped shares are refused, though their pages end with their own checksums" {
-  var consortium = Consortium.new(Code.new(4, 2, 2), page("one") + page("two") + page("six"))
-  consortium.shares.swap(0, 1)
-  expect consortium.restore([0, 1]) fails Problem.damaged_share(0)
+  var encoded = Encoded.new(Code.new(4, 2, 2), page("one") + page("two") + page("six"))
+  encoded.shares.swap(0, 1)
+  expect encoded.restore([0, 1]) fails Problem.damaged_share(0)
 }
 
 test "a manifest with the wrong block size is noticed, though it only moves whole pages" {
   pages = List.filled_by(6, number => page("page {number}")).flat_map(bytes => bytes)
-  var consortium = Consortium.new(Code.new(3, 2, 2, block_size: 10), pages)
-  consortium.manifest.code = Code.new(3, 2, 2, block_size: 20)
-  expect consortium.restore([0, 1]) fails Problem.wrong_manifest
+  var encoded = Encoded.new(Code.new(3, 2, 2, block_size: 10), pages)
+  encoded.manifest.code = Code.new(3, 2, 2, block_size: 20)
+  expect encoded.restore([0, 1]) fails Problem.wrong_manifest
 }
 
 // An older and a current edition of a collection, in which some pages have been rewritten. Each
 // block holds whole pages, so the first libraries' shares do too.
-fn any_editions(edit rng: random.Rng, seal: Seal) -> (Consortium, Consortium) {
+fn any_editions(edit rng: random.Rng, seal: Seal) -> (Encoded, Encoded) {
   libraries = rng.between(2, 6)
   helpers = rng.between(1, libraries - 1)
   (contents_size, per_block) = (rng.between(1, 40), rng.between(1, 2))
@@ -76,11 +76,11 @@ fn any_editions(edit rng: random.Rng, seal: Seal) -> (Consortium, Consortium) {
     current.extend(page(if rng.chance(0.3) { rng.bytes(contents_size) } else { contents }, seal))
   }
 
-  (Consortium.new(code, older), Consortium.new(code, current))
+  (Encoded.new(code, older), Encoded.new(code, current))
 }
 
 // The current edition, except that some libraries hold an older share, or another library's.
-fn mixed_up(edit rng: random.Rng, older: Consortium, current: Consortium) -> Consortium {
+fn mixed_up(edit rng: random.Rng, older: Encoded, current: Encoded) -> Encoded {
   var mixed = copy current
   for library, edit share in mixed.shares {
     match rng.below(4) {
@@ -147,8 +147,8 @@ test "a share is only rebuilt from its own current slivers, whatever the pages h
 
 test "an older edition's share is passed over, with its older ledger or its newer one" {
   code = Code.new(3, 1, 1)
-  older = Archive.new(Consortium.new(code, page("old text")))
-  var archive = Archive.new(Consortium.new(code, page("new text")))
+  older = Archive.new(Encoded.new(code, page("old text")))
+  var archive = Archive.new(Encoded.new(code, page("new text")))
   flaw = each(Flaw.unchecked, Flaw.damaged)
   archive.shares[0] = older.shares[0]
   if flaw is :unchecked { archive.ledgers[0] = older.ledgers[0] }
@@ -167,7 +167,7 @@ test "an older edition's share is passed over, with its older ledger or its newe
 
 test "a fetch passes over shares that are swapped, with or without their ledgers" {
   collection = page("one") + page("two") + page("six")
-  var archive = Archive.new(Consortium.new(Code.new(4, 2, 2), collection))
+  var archive = Archive.new(Encoded.new(Code.new(4, 2, 2), collection))
   flaw = each(Flaw.unchecked, Flaw.damaged)
   archive.shares.swap(0, 1)
   if flaw is :unchecked { archive.ledgers.swap(0, 1) }

@@ -1,7 +1,7 @@
 import random
 import regenerating { Code, Problem, Repair }
-import ./memory { Consortium, noise, shuffled }
-import ./rot { Archive, any_archive, sample }
+import ./helpers/encoded_collections { Encoded, noise, shuffled }
+import ./helpers/archives { Archive, any_archive, sample }
 
 // Each of these lists is refused, with its Problem.
 fn bad_lists() -> List<(List<Int>, Problem)> {
@@ -177,7 +177,7 @@ test "a patch refuses a bad list before it reads anything, and does nothing for 
 }
 
 test "a share that's cut at any byte is mended by an audit and a patch" {
-  var archive = Archive.new(Consortium.new(Code.new(5, 2, 3, block_size: 3), noise(37)))
+  var archive = Archive.new(Encoded.new(Code.new(5, 2, 3, block_size: 3), noise(37)))
   archive.shares[4].bytes.truncate(each(0..24))
   stripes = archive.audit(4).0.map(((stripe, _)) => stripe)
   repair = archive.original.plan(4, [3, 0, 2])

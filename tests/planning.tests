@@ -1,8 +1,8 @@
 import regenerating { Code, Problem }
-import ./memory { Consortium }
+import ./helpers/encoded_collections { Encoded }
 
 fn helpers(lost: Int, costs: [Int?]) -> List<Int> {
-  manifest = Consortium.new(Code.new(6, 2, 3, block_size: 1), "folio").manifest
+  manifest = Encoded.new(Code.new(6, 2, 3, block_size: 1), "folio").manifest
   regenerating.plan_repair(manifest, lost, costs).helpers
 }
 

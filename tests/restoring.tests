@@ -1,18 +1,16 @@
 import random
 import regenerating { Code, Problem }
-import ./memory { Consortium, any_consortium, noise, read_at, shuffled, subsets }
+import ./helpers/encoded_collections { Encoded, any_encoded, noise, read_at, shuffled, subsets }
 
-fn sample() -> Consortium { Consortium.new(Code.new(5, 2, 3, block_size: 3), noise(37)) }
+fn sample() -> Encoded { Encoded.new(Code.new(5, 2, 3, block_size: 3), noise(37)) }
 
 test "every set of shares restores the collection, in every code of up to 7 libraries" {
   libraries = each(2..=7)
   for helpers in 1..libraries {
     for needed in 1..=helpers {
       code = Code.new(libraries, needed, helpers, block_size: 2)
-      consortium = Consortium.new(code, noise(3 * code.data_blocks() - 1))
-      for set in subsets(libraries, needed) {
-        expect consortium.restore(set) == consortium.collection
-      }
+      encoded = Encoded.new(code, noise(3 * code.data_blocks() - 1))
+      for set in subsets(libraries, needed) { expect encoded.restore(set) == encoded.collection }
     }
   }
 }
@@ -20,35 +18,33 @@ test "every set of shares restores the collection, in every code of up to 7 libr
 test "every size up to three stripes is restored" {
   code = Code.new(5, 2, 3, block_size: 3)
   for size in 0..=45 {
-    expect Consortium.new(code, noise(size)).restore([4, 2]) == noise(size)
+    expect Encoded.new(code, noise(size)).restore([4, 2]) == noise(size)
   }
 }
 
 test "any code restores from shares in any order" (seed: u32) {
   var rng = random.new(seed)
-  consortium = any_consortium(edit rng)
-  expect consortium.restore(shuffled(edit rng, consortium.manifest.code.libraries))
-    == consortium.collection
+  encoded = any_encoded(edit rng)
+  expect encoded.restore(shuffled(edit rng, encoded.manifest.code.libraries)) == encoded.collection
 }
 
 test "the highest library numbers work" {
-  consortium = Consortium.new(Code.new(256, 3, 5), noise(100))
-  expect consortium.restore([255, 128, 254]) == consortium.collection
+  encoded = Encoded.new(Code.new(256, 3, 5), noise(100))
+  expect encoded.restore([255, 128, 254]) == encoded.collection
 }
 
 test "each of 256 libraries can restore with its neighbors, and with distant libraries" {
-  consortium = Consortium.new(Code.new(256, 3, 5), noise(100))
+  encoded = Encoded.new(Code.new(256, 3, 5), noise(100))
   step = each(1, 85)
   for first in 0..256 {
-    expect consortium.restore([0, 1, 2].map(at => (first + at * step) % 256))
-      == consortium.collection
+    expect encoded.restore([0, 1, 2].map(at => (first + at * step) % 256)) == encoded.collection
   }
 }
 
 test "spare shares aren't read" {
-  var consortium = sample()
-  consortium.shares[0] = []
-  expect consortium.restore([3, 1, 0]) == consortium.collection
+  var encoded = sample()
+  encoded.shares[0] = []
+  expect encoded.restore([3, 1, 0]) == encoded.collection
 }
 
 test "a bad list of libraries is refused" {
@@ -71,9 +67,9 @@ test "a share with any byte damaged, or cut at any byte, is named" {
 }
 
 test "a mislabeled share is named" {
-  var consortium = sample()
-  consortium.shares.swap(2, 4)
-  expect consortium.restore([1, 2]) fails Problem.damaged_share(2)
+  var encoded = sample()
+  encoded.shares.swap(2, 4)
+  expect encoded.restore([1, 2]) fails Problem.damaged_share(2)
 }
 
 test "a manifest with the wrong size or block size is noticed" {
@@ -87,13 +83,13 @@ test "a manifest with the wrong size or block size is noticed" {
 data Offline { library: Int }
 
 test "a source's failure reaches the caller" {
-  consortium = sample()
+  encoded = sample()
   expect regenerating.restore(
-    consortium.manifest,
+    encoded.manifest,
     [0, 4],
     (library, at, edit into) => {
       if library == 4 and at > 0 { fail Offline { library } }
-      read_at(consortium.shares[library], at, edit into)
+      read_at(encoded.shares[library], at, edit into)
     },
     _ => {},
   ) fails Offline { library: 4 }

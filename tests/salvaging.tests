@@ -1,7 +1,7 @@
 import random
 import regenerating { Code, Flaw, Problem }
-import ./memory { Consortium, noise, shuffled, subsets }
-import ./rot { Archive, any_archive, sample }
+import ./helpers/encoded_collections { Encoded, noise, shuffled, subsets }
+import ./helpers/archives { Archive, any_archive, sample }
 
 const everyone: List<Int> = [0, 1, 2, 3, 4, 5]
 
@@ -68,15 +68,15 @@ test "a bad list of libraries is refused before anything is read" {
 }
 
 test "an empty collection has an empty salvage" {
-  var archive = Archive.new(Consortium.new(Code.new(6, 3, 4), []))
+  var archive = Archive.new(Encoded.new(Code.new(6, 3, 4), []))
   expect archive.salvage(everyone) == []
   expect archive.passed_over == []
 }
 
 test "the collection is checked against the manifest at the end" {
-  var consortium = sample().original
-  consortium.manifest.checksum ^= 1
-  var archive = Archive.new(consortium)
+  var encoded = sample().original
+  encoded.manifest.checksum ^= 1
+  var archive = Archive.new(encoded)
   expect archive.salvage(everyone) fails Problem.wrong_manifest
 }
 
@@ -87,7 +87,7 @@ test "each stripe can be good at a different set of libraries, in every code of 
       code = Code.new(libraries, needed, helpers, block_size: 2)
       sets = subsets(libraries, needed)
       collection = noise(sets.size * 2 * code.data_blocks() - 1)
-      var archive = Archive.new(Consortium.new(code, collection))
+      var archive = Archive.new(Encoded.new(code, collection))
       for stripe, set in sets {
         for library in 0..libraries {
           if not set.has(library) { archive.shares[library].bytes[stripe * 2 * helpers] ^= 1 }

@@ -4,8 +4,8 @@ import regenerating { Code }
 import runtime
 import sim
 import tasks
-import ./memory { Consortium, noise, read_at }
-import ./rot { Archive }
+import ./helpers/encoded_collections { Encoded, noise, read_at }
+import ./helpers/archives { Archive }
 
 // A call that reads two kinds of stream is here once for each, and only that one has the quirk.
 type Call =
@@ -84,28 +84,28 @@ fn only_if(applies: Bool, quirk: Quirk) -> Quirk {
 
 // Returns all that the call writes, to a sink that has room for `room` bytes.
 fn run(call: Call, quirk: Quirk, room: Int = Int.max_value()) -> List<u8> {
-  consortium = Consortium.new(Code.new(5, 2, 3, block_size: 3), noise(37))
-  repair = consortium.plan(4, [1, 2, 3])
-  slivers = consortium.slivers(repair)
-  ledgers = Archive.new(consortium).original_ledgers
+  encoded = Encoded.new(Code.new(5, 2, 3, block_size: 3), noise(37))
+  repair = encoded.plan(4, [1, 2, 3])
+  slivers = encoded.slivers(repair)
+  ledgers = Archive.new(encoded).original_ledgers
   var out = List<u8>(), is_intact = true
   match call {
     :encode => _ = regenerating.encode(
-      consortium.manifest.code,
-      (at, edit into) => read_oddly(quirk, consortium.collection, at, edit into),
+      encoded.manifest.code,
+      (at, edit into) => read_oddly(quirk, encoded.collection, at, edit into),
       (_, bytes) => append(edit out, bytes, room),
     )
     :restore => regenerating.restore(
-      consortium.manifest,
+      encoded.manifest,
       [3, 4],
-      (library, at, edit into) => read_oddly(quirk, consortium.shares[library], at, edit into),
+      (library, at, edit into) => read_oddly(quirk, encoded.shares[library], at, edit into),
       bytes => append(edit out, bytes, room),
     )
     :make_sliver => regenerating.make_sliver(
-      consortium.manifest,
+      encoded.manifest,
       3,
       4,
-      (at, edit into) => read_oddly(quirk, consortium.shares[3], at, edit into),
+      (at, edit into) => read_oddly(quirk, encoded.shares[3], at, edit into),
       bytes => append(edit out, bytes, room),
     )
     :rebuild => regenerating.rebuild(
@@ -114,18 +114,18 @@ fn run(call: Call, quirk: Quirk, room: Int = Int.max_value()) -> List<u8> {
       bytes => append(edit out, bytes, room),
     )
     :make_ledger => regenerating.make_ledger(
-      consortium.manifest,
+      encoded.manifest,
       3,
-      (at, edit into) => read_oddly(quirk, consortium.shares[3], at, edit into),
+      (at, edit into) => read_oddly(quirk, encoded.shares[3], at, edit into),
       bytes => append(edit out, bytes, room),
     )
     // With another library's ledger, there's something to report.
     :audit(odd) => is_intact = regenerating.audit(
-      consortium.manifest,
+      encoded.manifest,
       3,
       (at, edit into) => read_oddly(
         only_if(odd is :blocks, quirk),
-        consortium.shares[3],
+        encoded.shares[3],
         at,
         edit into,
       ),
@@ -133,11 +133,11 @@ fn run(call: Call, quirk: Quirk, room: Int = Int.max_value()) -> List<u8> {
       (stripe, flaw) => append(edit out, "{stripe} {flaw}", room),
     )
     :salvage(odd) => regenerating.salvage(
-      consortium.manifest,
+      encoded.manifest,
       [3, 4],
       (library, at, edit into) => read_oddly(
         only_if(odd is :blocks, quirk),
-        consortium.shares[library],
+        encoded.shares[library],
         at,
         edit into,
       ),
@@ -151,13 +151,13 @@ fn run(call: Call, quirk: Quirk, room: Int = Int.max_value()) -> List<u8> {
       bytes => append(edit out, bytes, room),
     )
     :make_patch_sliver(odd) => regenerating.make_patch_sliver(
-      consortium.manifest,
+      encoded.manifest,
       3,
       4,
       [0, 1, 2],
       (at, edit into) => read_oddly(
         only_if(odd is :blocks, quirk),
-        consortium.shares[3],
+        encoded.shares[3],
         at,
         edit into,
       ),
@@ -177,13 +177,13 @@ fn run(call: Call, quirk: Quirk, room: Int = Int.max_value()) -> List<u8> {
       (_, bytes) => append(edit out, bytes, room),
     )
     :fetch(odd) => regenerating.fetch(
-      consortium.manifest,
+      encoded.manifest,
       [3, 4],
       1,
       35,
       (library, at, edit into) => read_oddly(
         only_if(odd is :blocks, quirk),
-        consortium.shares[library],
+        encoded.shares[library],
         at,
         edit into,
       ),
@@ -258,11 +258,11 @@ test "nothing is asked for past the end of a share, a sliver or a ledger" {
 }
 
 test "a salvage stops if its report fails" {
-  consortium = Consortium.new(Code.new(5, 2, 3, block_size: 3), noise(37))
+  encoded = Encoded.new(Code.new(5, 2, 3, block_size: 3), noise(37))
   expect regenerating.salvage(
-    consortium.manifest,
+    encoded.manifest,
     [3, 4],
-    (library, at, edit into) => read_at(consortium.shares[library], at, edit into),
+    (library, at, edit into) => read_at(encoded.shares[library], at, edit into),
     (_, _, edit _) => 0,
     (_, _, _) => fail DiskFull {},
     _ => {},
@@ -270,13 +270,13 @@ test "a salvage stops if its report fails" {
 }
 
 test "a fetch stops if its report fails" {
-  consortium = Consortium.new(Code.new(5, 2, 3, block_size: 3), noise(37))
+  encoded = Encoded.new(Code.new(5, 2, 3, block_size: 3), noise(37))
   expect regenerating.fetch(
-    consortium.manifest,
+    encoded.manifest,
     [3, 4],
     1,
     35,
-    (library, at, edit into) => read_at(consortium.shares[library], at, edit into),
+    (library, at, edit into) => read_at(encoded.shares[library], at, edit into),
     (_, _, edit _) => 0,
     (_, _, _) => fail DiskFull {},
     _ => {},

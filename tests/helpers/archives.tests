@@ -1,7 +1,7 @@
-// A consortium whose libraries have made their ledgers, and whose disks may then rot.
+// An encoded collection whose libraries have made their ledgers, and whose disks may then rot.
 import random
 import regenerating { Code, Flaw, Manifest, Repair }
-import ./memory { Consortium, any_consortium, read_at }
+import ./encoded_collections { Encoded, any_encoded, read_at }
 
 // A share, a ledger or a sliver. Reading it fails the test if a call goes back.
 pub data File {
@@ -28,7 +28,7 @@ pub fn File.read(edit self, at: Int, edit into: [u8]) -> Int {
 }
 
 pub data Archive {
-  original: Consortium,
+  original: Encoded,
   original_ledgers: List<List<u8>> = [],
   manifest: Manifest,
   shares: List<File>,
@@ -42,7 +42,7 @@ pub data Archive {
   slivers: List<File> = [],
 }
 
-pub fn Archive.new(original: Consortium) -> Archive {
+pub fn Archive.new(original: Encoded) -> Archive {
   shares = original.shares.map(bytes => File { bytes })
   var archive = Archive { original, manifest: original.manifest, shares, ledgers: [] }
   for library in 0..original.shares.size {
@@ -59,7 +59,7 @@ pub fn Archive.new(original: Consortium) -> Archive {
 // A share has four stripes of 1,024 bytes, and one of 352.
 pub fn sample() -> Archive {
   collection = List.filled_by(10_000, at => u8(at % 251))
-  Archive.new(Consortium.new(Code.new(6, 3, 4, block_size: 256), collection))
+  Archive.new(Encoded.new(Code.new(6, 3, 4, block_size: 256), collection))
 }
 
 fn Archive.rewind(edit self) {
@@ -187,11 +187,11 @@ pub fn Archive.was_read_at(self, library: Int, stripe: Int) -> Bool {
     or @ledgers[library].asked.any(at => at / 20 == stripe)
 }
 
-// Any consortium, with up to seven stripes, some of whose shares and ledgers have rotted.
+// Any archive, with up to seven stripes, some of whose shares and ledgers have rotted.
 pub fn any_archive(edit rng: random.Rng) -> Archive {
-  code = any_consortium(edit rng).manifest.code
+  code = any_encoded(edit rng).manifest.code
   size = rng.between(0, 7 * code.data_blocks() * min(code.block_size, 100))
-  var archive = Archive.new(Consortium.new(code, rng.bytes(size)))
+  var archive = Archive.new(Encoded.new(code, rng.bytes(size)))
   for _ in 0..rng.between(0, 3 * code.libraries) {
     (library, other) = (rng.below(code.libraries), rng.below(code.libraries))
     if rng.chance(0.6) {
@@ -229,7 +229,9 @@ pub fn Archive.bounds(self, stripe: Int) -> (Int, Int) {
   (stripe * size, min((stripe + 1) * size, @original.shares[0].size))
 }
 
-// The ticket's rule, by comparing with what was first stored. It uses no checksum.
+// A copy is damaged if some of it is missing. Otherwise it's unchecked if its part of the ledger
+// isn't sound, and damaged if it has changed. This compares with what was first stored, and uses no
+// checksum.
 pub fn Archive.plain_flaw(self, library: Int, stripe: Int) -> Flaw? {
   (from, to) = @bounds(stripe)
   bytes = @shares[library].whole(from, to) else return :damaged

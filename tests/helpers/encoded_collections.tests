@@ -1,17 +1,18 @@
-// A consortium whose shares are kept in memory.
+// A collection with its manifest and its shares, all in memory.
 import random
 import regenerating { Code, Manifest, Repair }
 
-pub data Consortium { collection: List<u8>, manifest: Manifest, shares: List<List<u8>> }
+pub data Encoded { collection: List<u8>, manifest: Manifest, shares: List<List<u8>> }
 
-// A source that gives at most 1,000 bytes at once, as a socket might.
+// A source that gives at most 1,000 bytes at once, as a socket might. Asking it beyond its end
+// fails the test. Only the calls that read a ledger may do that, and `File.read` allows it.
 pub fn read_at(bytes: [u8], at: Int, edit into: [u8]) -> Int {
   count = min(min(into.size, bytes.size - at), 1000)
   into[..count].copy_from(bytes[at..at + count])
   count
 }
 
-pub fn Consortium.new(code: Code, collection: [u8]) -> Consortium {
+pub fn Encoded.new(code: Code, collection: [u8]) -> Encoded {
   var shares = List.filled(code.libraries, List<u8>())
   manifest = regenerating.encode(
     code,
@@ -19,7 +20,7 @@ pub fn Consortium.new(code: Code, collection: [u8]) -> Consortium {
     (library, bytes) => shares[library].extend(bytes),
   )
 
-  Consortium { collection, manifest, shares }
+  Encoded { collection, manifest, shares }
 }
 
 pub fn noise(size: Size) -> List<u8> {
@@ -29,16 +30,16 @@ pub fn noise(size: Size) -> List<u8> {
 
 // Any code of up to 12 libraries, with up to three stripes of data. Some have blocks that are wide
 // enough for vectors.
-pub fn any_consortium(edit rng: random.Rng) -> Consortium {
+pub fn any_encoded(edit rng: random.Rng) -> Encoded {
   libraries = rng.between(2, 12)
   helpers = rng.between(1, libraries - 1)
   block_size = if rng.chance(0.2) { rng.between(256, 300) } else { rng.between(1, 9) }
   code = Code.new(libraries, rng.between(1, helpers), helpers, block_size)
   size = rng.between(0, 3 * code.data_blocks() * block_size)
-  Consortium.new(code, rng.bytes(size))
+  Encoded.new(code, rng.bytes(size))
 }
 
-pub fn Consortium.restore(self, libraries: [Int]) -> List<u8> {
+pub fn Encoded.restore(self, libraries: [Int]) -> List<u8> {
   var restored = List<u8>()
   regenerating.restore(
     @manifest,
@@ -51,7 +52,7 @@ pub fn Consortium.restore(self, libraries: [Int]) -> List<u8> {
 }
 
 // Plans a repair for which only these libraries are available.
-pub fn Consortium.plan(self, lost: Int, available: [Int]) -> Repair {
+pub fn Encoded.plan(self, lost: Int, available: [Int]) -> Repair {
   regenerating.plan_repair(
     @manifest,
     lost,
@@ -59,7 +60,7 @@ pub fn Consortium.plan(self, lost: Int, available: [Int]) -> Repair {
   )
 }
 
-pub fn Consortium.sliver(self, helper: Int, lost: Int) -> List<u8> {
+pub fn Encoded.sliver(self, helper: Int, lost: Int) -> List<u8> {
   var sliver = List<u8>()
   regenerating.make_sliver(
     @manifest,
@@ -72,7 +73,7 @@ pub fn Consortium.sliver(self, helper: Int, lost: Int) -> List<u8> {
   sliver
 }
 
-pub fn Consortium.slivers(self, repair: Repair) -> Map<Int, List<u8>> {
+pub fn Encoded.slivers(self, repair: Repair) -> Map<Int, List<u8>> {
   var slivers = Map<Int, List<u8>>()
   for helper in repair.helpers { slivers[helper] = @sliver(helper, repair.lost) }
   slivers
