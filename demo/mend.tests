@@ -2,8 +2,8 @@ import random
 import system { FakeLog, FakeStdout }
 import unix
 import ../src/ledger as ledgers
-import ../tests/helpers/encoded_collections { Encoded }
-import ../tests/helpers/archives { Archive, any_archive, sample }
+import ../tests/helpers/encoded_collections { Encoded, five_stripes }
+import ../tests/helpers/archives { Archive, any_archive, five_stripe_archive }
 
 const same_costs: List<Int?> = [0, 0, 0, 0, 0, 0]
 
@@ -20,7 +20,7 @@ fn Consortium.files(self, library: Int) -> (List<u8>, List<u8>) {
   (@shares[library], @ledgers[library])
 }
 
-// Seals a stripe of the sample as it now is, as an unfinished ledger may if its share changed.
+// Seals one of the five stripes as it now is, as an unfinished ledger may if its share changed.
 fn Consortium.vouch_for(edit self, library: Int, stripe: Int) {
   bytes = @shares[library][1024 * stripe..].first_items(1024)
   fingerprint = ledgers.Fingerprint.of(bytes)
@@ -39,14 +39,14 @@ test "the program mends its flipped bit" {
 }
 
 test "with no damage, nothing is downloaded or changed" {
-  first = Consortium.of(sample())
+  first = Consortium.of(five_stripe_archive())
   var consortium = copy first
   consortium.mend(2, same_costs)
   expect consortium == first
 }
 
 test "a damaged stripe is mended by downloading just its size" {
-  first = Consortium.of(sample())
+  first = Consortium.of(five_stripe_archive())
   var consortium = copy first
   consortium.shares[2][1220] ^= 1
   consortium.mend(2, same_costs)
@@ -54,7 +54,7 @@ test "a damaged stripe is mended by downloading just its size" {
 }
 
 test "a ledger that has rotted is made again, with no download" {
-  first = Consortium.of(sample())
+  first = Consortium.of(five_stripe_archive())
   var consortium = copy first
   consortium.ledgers[2][25] ^= 1
   consortium.mend(2, same_costs)
@@ -62,7 +62,7 @@ test "a ledger that has rotted is made again, with no download" {
 }
 
 test "a damaged share with an empty ledger is rebuilt" {
-  first = Consortium.of(sample())
+  first = Consortium.of(five_stripe_archive())
   var consortium = copy first
   consortium.shares[2][1220] ^= 1
   consortium.ledgers[2].clear()
@@ -71,7 +71,7 @@ test "a damaged share with an empty ledger is rebuilt" {
 }
 
 test "a share is rebuilt if its patches leave damage that the ledger can't see" {
-  first = Consortium.of(sample())
+  first = Consortium.of(five_stripe_archive())
   var consortium = copy first
   for at in [5, 1220] { consortium.shares[2][at] ^= 1 }
   consortium.ledgers[2][5] ^= 1
@@ -80,7 +80,7 @@ test "a share is rebuilt if its patches leave damage that the ledger can't see" 
 }
 
 test "a rebuild passes over a helper whose share is bad, and keeps the other slivers" {
-  first = Consortium.of(sample())
+  first = Consortium.of(five_stripe_archive())
   var consortium = copy first
   (consortium.shares[2], consortium.ledgers[2]) = (first.shares[1], [])
   if each(false, true) { consortium.shares[3][5] ^= 1 } else { consortium.shares[3].truncate(9) }
@@ -89,7 +89,7 @@ test "a rebuild passes over a helper whose share is bad, and keeps the other sli
 }
 
 test "a ledger that vouches for damage doesn't hide it" {
-  first = Consortium.of(sample())
+  first = Consortium.of(five_stripe_archive())
   var consortium = copy first
   consortium.shares[2][1220] ^= 1
   consortium.vouch_for(2, stripe: 1)
@@ -98,7 +98,7 @@ test "a ledger that vouches for damage doesn't hide it" {
 }
 
 test "extra bytes after the share and the ledger are cut off" {
-  first = Consortium.of(sample())
+  first = Consortium.of(five_stripe_archive())
   var consortium = copy first
   consortium.shares[2].extend("extra")
   consortium.ledgers[2].extend("extra")
@@ -107,7 +107,7 @@ test "extra bytes after the share and the ledger are cut off" {
 }
 
 test "if the damage can't be mended, it fails and changes nothing" {
-  var before = Consortium.of(sample())
+  var before = Consortium.of(five_stripe_archive())
   for library in 0..4 { before.shares[library][5] ^= 1 }
   var consortium = copy before
   expect consortium.mend(2, same_costs) fails Problem.too_few_helpers(available: 3, needed: 4)
@@ -115,7 +115,7 @@ test "if the damage can't be mended, it fails and changes nothing" {
 }
 
 test "two stripes are patched though no one set of helpers has both" {
-  first = Consortium.of(sample())
+  first = Consortium.of(five_stripe_archive())
   var consortium = copy first
   for (library, at) in [(5, 5), (5, 1029), (0, 5), (1, 1029)] {
     consortium.shares[library][at] ^= 1
@@ -126,7 +126,7 @@ test "two stripes are patched though no one set of helpers has both" {
 }
 
 test "a lost share is patched by its ledger, though too few shares are healthy to rebuild it" {
-  first = Consortium.of(sample())
+  first = Consortium.of(five_stripe_archive())
   var consortium = copy first
   consortium.shares[2].clear()
   for (library, at) in [(0, 5), (1, 1029)] { consortium.shares[library][at] ^= 1 }
@@ -135,7 +135,7 @@ test "a lost share is patched by its ledger, though too few shares are healthy t
 }
 
 test "with the wrong number of costs, it fails, and downloads and changes nothing" {
-  var before = Consortium.of(sample())
+  var before = Consortium.of(five_stripe_archive())
   before.shares[2][1220] ^= 1
   var consortium = copy before
   expect consortium.mend(2, same_costs[..5]) fails Problem.wrong_cost_count(given: 5, libraries: 6)
@@ -145,7 +145,7 @@ test "with the wrong number of costs, it fails, and downloads and changes nothin
 
 // Stripes 1 to 4 of share 2 are damaged, and its ledger can't confirm stripe 1.
 fn cut_with_a_rotted_ledger() -> Consortium {
-  var consortium = Consortium.of(sample())
+  var consortium = Consortium.of(five_stripe_archive())
   consortium.shares[2].truncate(1500)
   consortium.ledgers[2][25] ^= 1
   consortium
@@ -154,7 +154,8 @@ fn cut_with_a_rotted_ledger() -> Consortium {
 test "a share that's cut is mended though its ledger can't confirm the first missing stripe" {
   var consortium = cut_with_a_rotted_ledger()
   consortium.mend(2, same_costs)
-  expect consortium == Consortium { ..Consortium.of(sample()), downloaded: 2400 + 4448 }
+  expect consortium
+    == Consortium { ..Consortium.of(five_stripe_archive()), downloaded: 2400 + 4448 }
 }
 
 test "the other stripes are patched even if the share can't be rebuilt" {
@@ -162,11 +163,11 @@ test "the other stripes are patched even if the share can't be rebuilt" {
   for library in [0, 1] { consortium.shares[library][5] ^= 1 }
   expect consortium.mend(2, same_costs) fails Problem.too_few_helpers(available: 3, needed: 4)
   expect consortium.shares[2].size == 4448
-  expect consortium.shares[2][2048..] == sample().original.shares[2][2048..]
+  expect consortium.shares[2][2048..] == five_stripes().shares[2][2048..]
 }
 
 test "a library that has lost its share and its ledger downloads one share's worth" {
-  first = Consortium.of(sample())
+  first = Consortium.of(five_stripe_archive())
   var consortium = copy first
   (consortium.shares[2], consortium.ledgers[2]) = ([], [])
   consortium.mend(2, same_costs)
@@ -174,7 +175,7 @@ test "a library that has lost its share and its ledger downloads one share's wor
 }
 
 test "a helper whose sliver is wrong is replaced, for the price of one more block" {
-  first = Consortium.of(sample())
+  first = Consortium.of(five_stripe_archive())
   var consortium = copy first
   helper = each(0, 1, 3, 4)
 
@@ -189,7 +190,7 @@ test "a helper whose sliver is wrong is replaced, for the price of one more bloc
 }
 
 test "a stripe that's wrong with any helpers doesn't stop the mending" {
-  first = Consortium.of(sample())
+  first = Consortium.of(five_stripe_archive())
   var consortium = copy first
   consortium.shares[2][1220] ^= 1
   consortium.vouch_for(2, stripe: 1)
@@ -200,7 +201,7 @@ test "a stripe that's wrong with any helpers doesn't stop the mending" {
 
 test "with no helper to spare, a lost share and a flipped bit are both mended" {
   code = Code.new(5, 3, 4, block_size: 256)
-  first = Consortium.of(Archive.new(Encoded.new(code, sample().original.collection)))
+  first = Consortium.of(Archive.new(Encoded.new(code, five_stripes().collection)))
   var consortium = copy first
   consortium.shares[4].clear()
   if each(false, true) { consortium.ledgers[4].clear() }
@@ -212,7 +213,7 @@ test "with no helper to spare, a lost share and a flipped bit are both mended" {
 }
 
 test "a library that's mended helps one that was stuck" {
-  first = Consortium.of(sample())
+  first = Consortium.of(five_stripe_archive())
   var consortium = copy first
   (consortium.shares[0], consortium.ledgers[0]) = ([], [])
   for (library, at) in [(1, 5), (2, 1029)] { consortium.shares[library][at] ^= 1 }
@@ -221,7 +222,7 @@ test "a library that's mended helps one that was stuck" {
 }
 
 test "three libraries that have lost everything are only mended by the last resort" {
-  first = Consortium.of(sample())
+  first = Consortium.of(five_stripe_archive())
   var consortium = copy first
   for library in 0..3 {
     (consortium.shares[library], consortium.ledgers[library]) = ([], [])
@@ -235,7 +236,7 @@ test "three libraries that have lost everything are only mended by the last reso
 }
 
 test "the last resort prefers healthy shares to one whose ledger vouches for damage" {
-  first = Consortium.of(sample())
+  first = Consortium.of(five_stripe_archive())
   var consortium = copy first
   consortium.shares[0][1220] ^= 1
   consortium.vouch_for(0, stripe: 1)
@@ -244,7 +245,7 @@ test "the last resort prefers healthy shares to one whose ledger vouches for dam
 }
 
 test "the last resort changes nothing if a stripe has too few good copies" {
-  var before = Consortium.of(sample())
+  var before = Consortium.of(five_stripe_archive())
   for library in 0..4 { before.shares[library][5] ^= 1 }
   var consortium = copy before
   expect consortium.mend_all(same_costs) fails Problem.too_few_copies(stripe: 0, good: 2, needed: 3)

@@ -5,12 +5,12 @@ import ./helpers/encoded_collections { Encoded, noise, read_at }
 import ./helpers/archives { Archive }
 
 // The last stripe is narrower than the others.
-fn sample(stripes: Size) -> Encoded {
-  Encoded.new(Code.new(5, 2, 3, block_size: 4), noise(20 * stripes - 7))
+fn with_stripes(count: Size) -> Encoded {
+  Encoded.new(Code.new(5, 2, 3, block_size: 4), noise(20 * count - 7))
 }
 
 fn expect_same_memory<E>(measure: fn(Encoded) -> Int fails E) {
-  expect measure(sample(500)) == measure(sample(2))
+  expect measure(with_stripes(500)) == measure(with_stripes(2))
 }
 
 test "encoding allocates nothing for a stripe" {

@@ -1,14 +1,14 @@
 import random
 import regenerating { Code, Flaw, Problem }
 import ./helpers/encoded_collections { Encoded }
-import ./helpers/archives { Archive, any_archive, sample }
+import ./helpers/archives { Archive, any_archive, five_stripe_archive }
 
 fn flagged(stripes: [Int], flaw: Flaw) -> List<(Int, Flaw)> {
   stripes.map(stripe => (stripe, flaw))
 }
 
 test "a healthy share has a clean audit, even with extra bytes after it and its ledger" {
-  var archive = sample()
+  var archive = five_stripe_archive()
   expect archive.audit(2) == ([], true)
   archive.shares[2].bytes.extend("extra")
   archive.ledgers[2].bytes.extend("extra")
@@ -16,13 +16,13 @@ test "a healthy share has a clean audit, even with extra bytes after it and its 
 }
 
 test "a stripe with a changed byte is damaged" {
-  var archive = sample()
+  var archive = five_stripe_archive()
   for at in [1023, 1024, 4447] { archive.shares[2].bytes[at] ^= 1 }
   expect archive.audit(2) == (flagged([0, 1, 4], :damaged), false)
 }
 
 test "a stripe that's cut off is damaged, with or without a ledger" {
-  var archive = sample()
+  var archive = five_stripe_archive()
   archive.shares[2].bytes.truncate(3000)
   expect archive.audit(2) == (flagged([2, 3, 4], :damaged), false)
   archive.ledgers[2].bytes.clear()
@@ -30,13 +30,13 @@ test "a stripe that's cut off is damaged, with or without a ledger" {
 }
 
 test "a bad sector in a share loses only its own stripe" {
-  var archive = sample()
+  var archive = five_stripe_archive()
   archive.shares[2].bad_sector = each((1024, 2048), (1500, 1501))
   expect archive.audit(2) == (flagged([1], :damaged), false)
 }
 
 test "a bad sector in a ledger loses only its own stripe" {
-  var archive = sample()
+  var archive = five_stripe_archive()
   archive.ledgers[2].bad_sector = (25, 30)
   expect archive.audit(2) == (flagged([1], :unchecked), true)
 }
@@ -48,7 +48,7 @@ test "missing bytes aren't made up from what was left in the buffer" {
 }
 
 test "any flipped bit in a ledger leaves just its own stripe unchecked" {
-  var archive = sample()
+  var archive = five_stripe_archive()
   for bit in 0..8 * archive.ledgers[2].bytes.size {
     archive.ledgers[2].bytes[bit / 8] ^= 1 << (bit % 8)
     expect archive.audit(2) == (flagged([bit / 160], :unchecked), true)
@@ -57,13 +57,13 @@ test "any flipped bit in a ledger leaves just its own stripe unchecked" {
 }
 
 test "a ledger that's empty, zeroed or another library's leaves every stripe unchecked" {
-  var archive = sample()
+  var archive = five_stripe_archive()
   archive.ledgers[2].bytes = each(List<u8>(), List.filled(100, u8(0)), archive.original_ledgers[3])
   expect archive.audit(2) == (flagged([0, 1, 2, 3, 4], :unchecked), true)
 }
 
 test "swapped parts of a ledger leave their two stripes unchecked" {
-  var archive = sample()
+  var archive = five_stripe_archive()
   archive.ledgers[2].bytes[..40].rotate_left(20)
   expect archive.audit(2) == (flagged([0, 1], :unchecked), true)
 }
@@ -74,7 +74,7 @@ test "an empty collection has a clean audit" {
 }
 
 test "only one of the libraries is audited" {
-  var archive = sample()
+  var archive = five_stripe_archive()
   library = each(-1, 6)
   expect archive.audit(library) fails Problem.no_such_library(library)
 }

@@ -1,7 +1,7 @@
 import random
 import regenerating { Code, Flaw, Problem }
-import ./helpers/encoded_collections { Encoded, noise, shuffled, subsets }
-import ./helpers/archives { Archive, any_archive, sample }
+import ./helpers/encoded_collections { Encoded, five_stripes, noise, shuffled, subsets }
+import ./helpers/archives { Archive, any_archive, five_stripe_archive }
 
 const everyone: List<Int> = [0, 1, 2, 3, 4, 5]
 
@@ -22,7 +22,7 @@ fn did_nothing(archive: Archive) -> Bool {
 
 test "a range in one stripe reads only that stripe" {
   libraries = each([0, 1, 2], [5, 3, 4])
-  var archive = sample()
+  var archive = five_stripe_archive()
   expect archive.fetch(libraries, 2500, 4) == [241, 242, 243, 244]
   expect stayed_within(archive, 1024, 2047)
   expect archive.fetch(libraries, 2304, 2304) == pattern(2304, 2304)
@@ -30,26 +30,26 @@ test "a range in one stripe reads only that stripe" {
 }
 
 test "a range can cross from one stripe to the next" {
-  var archive = sample()
+  var archive = five_stripe_archive()
   expect archive.fetch(each([0, 1, 2], [5, 3, 4]), 2302, 4) == [43, 44, 45, 46]
   expect stayed_within(archive, 0, 2047)
 }
 
 test "a range at the end has no padding" {
-  var archive = sample()
+  var archive = five_stripe_archive()
   expect archive.fetch(each([0, 1, 2], [5, 3, 4]), 9998, 2) == [209, 210]
   expect stayed_within(archive, 4096, 4447)
 }
 
 test "any three libraries give the whole collection" {
-  var archive = sample()
+  var archive = five_stripe_archive()
   sets = subsets(6, 3)
   expect sets.size == 20
   for set in sets { expect archive.fetch(set, 0, 10_000) == pattern(0, 10_000) }
 }
 
 test "later libraries are asked for nothing while the first are good" {
-  var archive = sample()
+  var archive = five_stripe_archive()
   expect archive.fetch([5, 1, 3, 0, 2], 4000, 3000) == pattern(4000, 3000)
   expect stayed_within(archive, 1024, 4095)
   expect not archive.was_read(0) and not archive.was_read(2)
@@ -68,7 +68,7 @@ test "a range outside the collection is refused with its size, before anything i
     (most, most),
     (least, least),
   )
-  var archive = sample()
+  var archive = five_stripe_archive()
   expect archive.fetch(everyone, offset, length) fails Problem.no_such_range(offset, length, 10_000)
   expect did_nothing(archive)
 }
@@ -80,7 +80,7 @@ test "a refused range's message has the collection's size" {
 
 test "a bad list of libraries is refused before anything is read, whatever the range" {
   (offset, length) = each((0, 0), (2500, 4), (-1, 1))
-  var archive = sample()
+  var archive = five_stripe_archive()
   expect archive.fetch([4, 5], offset, length) fails Problem.too_few_shares(2, 3)
   expect did_nothing(archive)
   expect archive.fetch([3, 4, 4], offset, length) fails Problem.repeated_library(4)
@@ -93,7 +93,7 @@ test "a bad list of libraries is refused before anything is read, whatever the r
 
 test "an empty range calls no source and no sink" {
   regenerating.fetch(
-    sample().manifest,
+    five_stripes().manifest,
     everyone,
     each(0, 5000, 10_000),
     0,
@@ -125,7 +125,7 @@ test "every range of a small collection is exact" {
 
 test "a fetch reads the same however much of the collection follows" {
   code = Code.new(6, 3, 4, block_size: 256)
-  var small = sample(), large = Archive.new(Encoded.new(code, pattern(0, 200_000)))
+  var small = five_stripe_archive(), large = Archive.new(Encoded.new(code, pattern(0, 200_000)))
   expect small.fetch(everyone, 4000, 3000) == large.fetch(everyone, 4000, 3000)
   for library in everyone {
     for (a, b) in [(small.shares, large.shares), (small.ledgers, large.ledgers)] {
@@ -135,7 +135,7 @@ test "a fetch reads the same however much of the collection follows" {
 }
 
 test "a later library is only asked for the stripe that's damaged at an earlier one" {
-  var archive = sample()
+  var archive = five_stripe_archive()
   archive.shares[1].bytes[2048] ^= 1
   expect archive.fetch([5, 1, 3, 0, 2], 4000, 3000) == pattern(4000, 3000)
   expect archive.passed_over == [(1, 2, :damaged)]
@@ -144,7 +144,7 @@ test "a later library is only asked for the stripe that's damaged at an earlier 
 }
 
 test "damage in other stripes doesn't matter" {
-  var archive = sample()
+  var archive = five_stripe_archive()
   for edit share in archive.shares {
     share.bytes[1023] ^= 1
     share.bytes.truncate(2048)
@@ -155,7 +155,7 @@ test "damage in other stripes doesn't matter" {
 }
 
 test "damage in the range's stripe matters, even outside the range" {
-  var archive = sample()
+  var archive = five_stripe_archive()
   archive.shares[0].bytes[2024] ^= 1
   problem = Problem.too_few_copies(stripe: 1, good: 2, needed: 3)
   expect archive.fetch([0, 1, 2], 2500, 4) fails problem
@@ -167,7 +167,7 @@ test "damage in the range's stripe matters, even outside the range" {
 }
 
 test "a stripe with too few good copies is named, and the range before it is written" {
-  var archive = sample()
+  var archive = five_stripe_archive()
   archive.shares[0].bytes[2048] ^= 1
   expect archive.fetch([0, 1, 2], 4000, 3000) fails Problem.too_few_copies(
     stripe: 2,
@@ -178,7 +178,7 @@ test "a stripe with too few good copies is named, and the range before it is wri
 }
 
 test "libraries have to make their ledgers before a fetch believes them" {
-  var archive = sample()
+  var archive = five_stripe_archive()
   for edit ledger in archive.ledgers { ledger.bytes.clear() }
   expect archive.fetch([0, 1, 2], 2500, 4) fails Problem.too_few_copies(
     stripe: 1,

@@ -5,8 +5,8 @@ import json
 import random
 import regenerating { Code, Problem }
 import xxh
-import ./helpers/encoded_collections { Encoded, any_encoded, noise, read_at }
-import ./helpers/archives { Archive, any_archive, sample }
+import ./helpers/encoded_collections { Encoded, any_encoded, noise, read_at, three_stripes }
+import ./helpers/archives { Archive, any_archive, five_stripe_archive }
 
 data Saved { check: [u8; 8] }
 
@@ -65,13 +65,15 @@ test "an empty collection has empty ledgers" {
 }
 
 test "extra bytes after a share don't change its ledger" {
-  var archive = sample()
+  var archive = five_stripe_archive()
   archive.shares[2].bytes.extend("extra")
   expect archive.make_ledger(2) == archive.ledgers[2].bytes
 }
 
 test "a ledger isn't made from a share that's changed, cut or unreadable" {
-  var changed = sample(), cut = sample(), unreadable = sample()
+  var changed = five_stripe_archive()
+  var cut = five_stripe_archive()
+  var unreadable = five_stripe_archive()
   for at in [1023, 1024, 4447] { changed.shares[2].bytes[at] ^= 1 }
   expect changed.make_ledger(2) fails Problem.damaged_share(2)
   cut.shares[2].bytes.truncate(3000)
@@ -81,14 +83,14 @@ test "a ledger isn't made from a share that's changed, cut or unreadable" {
 }
 
 test "nothing is written for a share that's damaged" {
-  var archive = sample()
+  var archive = five_stripe_archive()
   archive.shares[0].bytes[each(0, 1220, 4447)] ^= 1
   expect archive.make_ledger(0) fails Problem.damaged_share(0)
   expect archive.written == []
 }
 
 test "nothing is written for a share that's short" {
-  var archive = sample()
+  var archive = five_stripe_archive()
   archive.shares[0].bytes.truncate(4447)
   expect archive.make_ledger(0) fails Problem.short_share(0)
   expect archive.written == []
@@ -96,7 +98,7 @@ test "nothing is written for a share that's short" {
 
 // A caller that's killed sees no failure, so it throws nothing away.
 test "a fetch and a salvage are exact if a ledger is kept after its making failed" {
-  var archive = sample()
+  var archive = five_stripe_archive()
   archive.shares[0].bytes[1220] ^= 1
   expect archive.make_ledger(0) fails Problem.damaged_share(0)
   archive.ledgers[0].bytes = archive.written
@@ -106,7 +108,7 @@ test "a fetch and a salvage are exact if a ledger is kept after its making faile
 }
 
 test "nothing is written for a share with any byte damaged" {
-  encoded = Encoded.new(Code.new(5, 2, 3, block_size: 3), noise(37))
+  encoded = three_stripes()
   var share = copy encoded.shares[3], ledger = List<u8>()
   share[each(0..24)] ^= 1
   expect regenerating.make_ledger(
@@ -153,7 +155,7 @@ fn make_ledger_as_share_changes(archive: Archive, later: [u8], edit ledger: List
 }
 
 test "a share that's damaged between the two readings never gets a ledger's last part" {
-  archive = sample()
+  archive = five_stripe_archive()
   var later = copy archive.original.shares[0], ledger = List<u8>()
   later[each(0, 1220, 4447)] ^= 1
   expect make_ledger_as_share_changes(archive, later, edit ledger) fails Problem.damaged_share(0)
@@ -161,7 +163,7 @@ test "a share that's damaged between the two readings never gets a ledger's last
 }
 
 test "a source that runs dry in the second reading, as a pipe does, gives a short share" {
-  archive = sample()
+  archive = five_stripe_archive()
   (size, parts) = each((0, 0), (1500, 1), (4447, 4))
   var ledger = List<u8>()
   expect make_ledger_as_share_changes(
@@ -175,7 +177,7 @@ test "a source that runs dry in the second reading, as a pipe does, gives a shor
 data Unreadable {}
 
 test "a source's failure in the second reading leaves just the start of the true ledger" {
-  archive = sample()
+  archive = five_stripe_archive()
   var readings = 0, ledger = List<u8>()
   expect regenerating.make_ledger(
     archive.manifest,
@@ -191,14 +193,14 @@ test "a source's failure in the second reading leaves just the start of the true
 }
 
 test "the start of a ledger checks its own stripes, and leaves the others unchecked" {
-  var archive = sample()
+  var archive = five_stripe_archive()
   expect archive.make_ledger(1) == plain_ledger(archive.original, 1)
   archive.ledgers[1].bytes.truncate(40)
   expect archive.audit(1) == ([(2, :unchecked), (3, :unchecked), (4, :unchecked)], true)
 }
 
 test "a ledger is only made for one of the libraries" {
-  var archive = sample()
+  var archive = five_stripe_archive()
   library = each(-1, 6)
   expect archive.make_ledger(library) fails Problem.no_such_library(library)
 }

@@ -4,16 +4,12 @@ import json { Tree }
 import random
 import regenerating { Code, Manifest, Problem }
 import xxh
-import ./helpers/encoded_collections { Encoded, any_encoded }
-
-fn sample() -> Encoded {
-  Encoded.new(Code.new(6, 3, 4, block_size: 256), List.filled_by(10_000, at => u8(at % 251)))
-}
+import ./helpers/encoded_collections { Encoded, any_encoded, five_stripes }
 
 fn expect_refused(saved: [u8]) { expect json.decode<Manifest>(saved) fails json.Error { .. } }
 
 test "a manifest whose size or code has changed is refused" {
-  saved = json.encode(sample().manifest)
+  saved = json.encode(five_stripes().manifest)
   expect_refused(saved.replace(`"size":10000`, `"size":11000`))
   expect_refused(saved.replace(`"size":10000`, `"size":10001`))
   expect_refused(saved.replace(`"needed":3`, `"needed":2`))
@@ -21,7 +17,7 @@ test "a manifest whose size or code has changed is refused" {
 }
 
 test "a manifest is refused for damage to values that a restore might not use" {
-  manifest = sample().manifest
+  manifest = five_stripes().manifest
   saved = json.encode(manifest)
   checksum = manifest.share_checksums[5]
   expect_refused(saved.replace("{checksum}", "{checksum ^ 1}"))
@@ -63,7 +59,7 @@ test "a manifest is refused if any part of it is missing or null" (seed: u32) {
 }
 
 test "a manifest with any one bit flipped is refused, or reads back the same" {
-  manifest = sample().manifest
+  manifest = five_stripes().manifest
   saved = json.encode(manifest)
   for bit in 0..8 * saved.size {
     var damaged = copy saved.bytes
@@ -87,7 +83,7 @@ test "a manifest is refused if any part of it comes from another" (seed: u32) {
 }
 
 test "a refusal says that the manifest is damaged" {
-  saved = json.encode(sample().manifest).replace(`"size":10000`, `"size":11000`)
+  saved = json.encode(five_stripes().manifest).replace(`"size":10000`, `"size":11000`)
   message = json.encode(json.decode<Manifest>(saved)) catch e { "{e}" }
   expect message.contains("the manifest is damaged")
 }
@@ -95,7 +91,7 @@ test "a refusal says that the manifest is damaged" {
 data Holding is json.Json { title: Text, manifest: Manifest? }
 
 test "a manifest is checked inside a caller's own record too" {
-  holding = Holding { title: "Deeds", manifest: sample().manifest }
+  holding = Holding { title: "Deeds", manifest: five_stripes().manifest }
   saved = json.encode(holding)
   expect json.decode<Holding>(saved) == holding
   expect json.decode<Holding>(saved.replace(`"size":10000`, `"size":11000`)) fails json.Error {
@@ -119,7 +115,7 @@ fn rearranged(tree: Tree) -> Tree {
 }
 
 test "other spacing, another order of fields and an unknown field aren't damage" {
-  var encoded = sample()
+  var encoded = five_stripes()
   saved = json.parse(json.encode(encoded.manifest)).tree()
   encoded.manifest = json.decode<Manifest>(json.pretty(rearranged(saved).json()))
   expect encoded.restore([3, 4, 5]) == encoded.collection

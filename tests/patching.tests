@@ -1,7 +1,7 @@
 import random
 import regenerating { Code, Problem, Repair }
-import ./helpers/encoded_collections { Encoded, noise, shuffled }
-import ./helpers/archives { Archive, any_archive, sample }
+import ./helpers/encoded_collections { Encoded, noise, shuffled, three_stripes }
+import ./helpers/archives { Archive, any_archive, five_stripe_archive }
 
 // Each of these lists is refused, with its Problem.
 fn bad_lists() -> List<(List<Int>, Problem)> {
@@ -28,7 +28,7 @@ fn blocks_of(archive: Archive, helper: Int, lost: Int, stripes: [Int]) -> List<u
 }
 
 test "a helper sends just the listed stripes' blocks of its sliver, and reads no other stripe" {
-  var archive = sample()
+  var archive = five_stripe_archive()
   archive.shares[3].bytes[0] ^= each(0, 1)
   for helper in [3, 4, 0, 5] {
     whole = archive.original.sliver(helper, 2)
@@ -38,7 +38,7 @@ test "a helper sends just the listed stripes' blocks of its sliver, and reads no
 }
 
 test "a helper says whether its share or its ledger is at fault" {
-  var archive = sample()
+  var archive = five_stripe_archive()
   archive.shares[3].bytes[4096] ^= 1
   expect archive.patch_sliver(3, 2, [1, 4]) fails Problem.damaged_stripe(library: 3, stripe: 4)
   archive.ledgers[3].bytes[20] ^= 1
@@ -48,7 +48,7 @@ test "a helper says whether its share or its ledger is at fault" {
 }
 
 test "a helper refuses a bad list before it reads anything, and does nothing for an empty one" {
-  var archive = sample()
+  var archive = five_stripe_archive()
   for (stripes, problem) in bad_lists() {
     expect archive.patch_sliver(3, 2, stripes) fails problem
     expect not archive.was_read(3)
@@ -59,7 +59,7 @@ test "a helper refuses a bad list before it reads anything, and does nothing for
 }
 
 test "a patch's sliver is only made by a library, for another" {
-  var archive = sample()
+  var archive = five_stripe_archive()
   expect archive.patch_sliver(2, 2, [1]) fails Problem.repeated_library(2)
   expect archive.patch_sliver(6, 2, [1]) fails Problem.no_such_library(6)
   expect archive.patch_sliver(2, -1, []) fails Problem.no_such_library(-1)
@@ -94,7 +94,7 @@ test "a helper sends only good stripes' blocks, whatever has rotted" (seed: u32)
 
 // Library 2's stripes 1 and 4 are damaged, and its helpers have sent their slivers.
 fn ready_to_patch() -> (Archive, Repair) {
-  var archive = sample()
+  var archive = five_stripe_archive()
   for at in [1500, 4447] { archive.shares[2].bytes[at] ^= 1 }
   repair = regenerating.plan_repair(archive.manifest, 2, [30, 90, none, 10, 20, 40])
   archive.send_slivers(repair, [1, 4])
@@ -149,7 +149,7 @@ test "a patch writes nothing that its own ledger can't confirm" {
 }
 
 test "with empty slivers, a patch names its first helper, unless its own ledger is at fault" {
-  var archive = sample()
+  var archive = five_stripe_archive()
   repair = regenerating.plan_repair(archive.manifest, 2, [0, 0, 0, 0, 0, 0])
   expect repair.helpers == [0, 1, 3, 4]
   short = Problem.short_patch_sliver(helper: 0, stripe: 1)
@@ -177,7 +177,7 @@ test "a patch refuses a bad list before it reads anything, and does nothing for 
 }
 
 test "a share that's cut at any byte is mended by an audit and a patch" {
-  var archive = Archive.new(Encoded.new(Code.new(5, 2, 3, block_size: 3), noise(37)))
+  var archive = Archive.new(three_stripes())
   archive.shares[4].bytes.truncate(each(0..24))
   stripes = archive.audit(4).0.map(((stripe, _)) => stripe)
   repair = archive.original.plan(4, [3, 0, 2])

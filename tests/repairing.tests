@@ -1,10 +1,8 @@
 import random
 import regenerating { Code, Problem }
 import ./helpers/encoded_collections {
-  Encoded, any_encoded, noise, read_at, rebuild, shuffled, subsets,
+  Encoded, any_encoded, noise, read_at, rebuild, shuffled, subsets, three_stripes,
 }
-
-fn sample() -> Encoded { Encoded.new(Code.new(5, 2, 3, block_size: 3), noise(37)) }
 
 fn expect_exact_repair(encoded: Encoded, lost: Int, available: [Int]) {
   repair = encoded.plan(lost, available)
@@ -58,20 +56,20 @@ test "the highest library numbers work" {
 }
 
 test "slivers are still good after a helper is replaced" {
-  encoded = sample()
+  encoded = three_stripes()
   var slivers = encoded.slivers(encoded.plan(4, [0, 1, 2]))
   slivers[3] = encoded.sliver(3, 4)
   expect rebuild(encoded.plan(4, [0, 2, 3]), slivers) == encoded.shares[4]
 }
 
 test "a sliver is only made by a library, for another" {
-  expect sample().sliver(2, 2) fails Problem.repeated_library(2)
-  expect sample().sliver(5, 2) fails Problem.no_such_library(5)
-  expect sample().sliver(2, -1) fails Problem.no_such_library(-1)
+  expect three_stripes().sliver(2, 2) fails Problem.repeated_library(2)
+  expect three_stripes().sliver(5, 2) fails Problem.no_such_library(5)
+  expect three_stripes().sliver(2, -1) fails Problem.no_such_library(-1)
 }
 
 test "a helper notices that its own share is damaged or short" {
-  good = sample()
+  good = three_stripes()
   for at in 0..good.manifest.share_size() {
     var bad = copy good
     bad.shares[3][at] ^= 0x01
@@ -82,7 +80,7 @@ test "a helper notices that its own share is damaged or short" {
 }
 
 test "the newcomer notices a sliver that's damaged, short or meant for another library" {
-  encoded = sample()
+  encoded = three_stripes()
   repair = encoded.plan(1, [4, 0, 3])
   helper = each(4, 0, 3)
   for at in 0..encoded.manifest.sliver_size() {
@@ -102,7 +100,7 @@ data DiskError {}
 data Disconnected {}
 
 test "a helper's source and sink can each fail in their own way" {
-  encoded = sample()
+  encoded = three_stripes()
   expect send_sliver(encoded, readable: 0, sendable: 100) fails DiskError {}
   expect send_sliver(encoded, readable: 100, sendable: 0) fails Disconnected {}
 }

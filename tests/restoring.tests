@@ -1,8 +1,8 @@
 import random
 import regenerating { Code, Problem }
-import ./helpers/encoded_collections { Encoded, any_encoded, noise, read_at, shuffled, subsets }
-
-fn sample() -> Encoded { Encoded.new(Code.new(5, 2, 3, block_size: 3), noise(37)) }
+import ./helpers/encoded_collections {
+  Encoded, any_encoded, noise, read_at, shuffled, subsets, three_stripes,
+}
 
 test "every set of shares restores the collection, in every code of up to 7 libraries" {
   libraries = each(2..=7)
@@ -42,21 +42,21 @@ test "each of 256 libraries can restore with its neighbors, and with distant lib
 }
 
 test "spare shares aren't read" {
-  var encoded = sample()
+  var encoded = three_stripes()
   encoded.shares[0] = []
   expect encoded.restore([3, 1, 0]) == encoded.collection
 }
 
 test "a bad list of libraries is refused" {
-  expect sample().restore([]) fails Problem.too_few_shares(0, 2)
-  expect sample().restore([1]) fails Problem.too_few_shares(1, 2)
-  expect sample().restore([1, 1]) fails Problem.repeated_library(1)
-  expect sample().restore([1, 5]) fails Problem.no_such_library(5)
-  expect sample().restore([-1, 2]) fails Problem.no_such_library(-1)
+  expect three_stripes().restore([]) fails Problem.too_few_shares(0, 2)
+  expect three_stripes().restore([1]) fails Problem.too_few_shares(1, 2)
+  expect three_stripes().restore([1, 1]) fails Problem.repeated_library(1)
+  expect three_stripes().restore([1, 5]) fails Problem.no_such_library(5)
+  expect three_stripes().restore([-1, 2]) fails Problem.no_such_library(-1)
 }
 
 test "a share with any byte damaged, or cut at any byte, is named" {
-  good = sample()
+  good = three_stripes()
   for at in 0..good.manifest.share_size() {
     var bad = copy good
     bad.shares[3][at] ^= 0x10
@@ -67,13 +67,13 @@ test "a share with any byte damaged, or cut at any byte, is named" {
 }
 
 test "a mislabeled share is named" {
-  var encoded = sample()
+  var encoded = three_stripes()
   encoded.shares.swap(2, 4)
   expect encoded.restore([1, 2]) fails Problem.damaged_share(2)
 }
 
 test "a manifest with the wrong size or block size is noticed" {
-  var longer = sample(), wider = sample()
+  var longer = three_stripes(), wider = three_stripes()
   longer.manifest.size += 1
   expect longer.restore([1, 2]) fails Problem.wrong_manifest
   wider.manifest.code = Code.new(5, 2, 3, block_size: 4)
@@ -83,7 +83,7 @@ test "a manifest with the wrong size or block size is noticed" {
 data Offline { library: Int }
 
 test "a source's failure reaches the caller" {
-  encoded = sample()
+  encoded = three_stripes()
   expect regenerating.restore(
     encoded.manifest,
     [0, 4],

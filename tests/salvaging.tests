@@ -1,13 +1,13 @@
 import random
 import regenerating { Code, Flaw, Problem }
-import ./helpers/encoded_collections { Encoded, noise, shuffled, subsets }
-import ./helpers/archives { Archive, any_archive, sample }
+import ./helpers/encoded_collections { Encoded, five_stripes, noise, shuffled, subsets }
+import ./helpers/archives { Archive, any_archive, five_stripe_archive }
 
 const everyone: List<Int> = [0, 1, 2, 3, 4, 5]
 
 // Libraries 0 to 3 each have a changed byte in the stripe of their own number.
 fn rotted() -> Archive {
-  var archive = sample()
+  var archive = five_stripe_archive()
   for library in 0..4 { archive.shares[library].bytes[1024 * library + 7] ^= 1 }
   archive
 }
@@ -27,7 +27,7 @@ test "the libraries are tried in the order given" {
 }
 
 test "a stripe with too few good copies is named, and all before it is written" {
-  var archive = sample()
+  var archive = five_stripe_archive()
   for library in 0..3 { archive.shares[library].bytes[2048] ^= 1 }
   archive.ledgers[3].bytes[40] ^= 1
   expect archive.salvage(everyone) fails Problem.too_few_copies(stripe: 2, good: 2, needed: 3)
@@ -37,7 +37,7 @@ test "a stripe with too few good copies is named, and all before it is written" 
 }
 
 test "a share that rots before it has a ledger can't be used, even for its healthy stripes" {
-  var archive = sample()
+  var archive = five_stripe_archive()
   for library, at in [5, 1029, 2053, 3077] {
     archive.shares[library].bytes[at] ^= 1
     expect archive.make_ledger(library) fails Problem.damaged_share(library)
@@ -58,7 +58,7 @@ test "a share that rots before it has a ledger can't be used, even for its healt
 }
 
 test "a bad list of libraries is refused before anything is read" {
-  var archive = sample()
+  var archive = five_stripe_archive()
   expect archive.salvage([4, 5]) fails Problem.too_few_shares(2, 3)
   expect not everyone.any(library => archive.was_read(library))
   expect archive.salvage([3, 4, 4]) fails Problem.repeated_library(4)
@@ -74,7 +74,7 @@ test "an empty collection has an empty salvage" {
 }
 
 test "the collection is checked against the manifest at the end" {
-  var encoded = sample().original
+  var encoded = five_stripes()
   encoded.manifest.checksum ^= 1
   var archive = Archive.new(encoded)
   expect archive.salvage(everyone) fails Problem.wrong_manifest

@@ -4,7 +4,7 @@ import regenerating { Code }
 import runtime
 import sim
 import tasks
-import ./helpers/encoded_collections { Encoded, noise, read_at }
+import ./helpers/encoded_collections { Encoded, noise, read_at, three_stripes }
 import ./helpers/archives { Archive }
 
 // A call that reads two kinds of stream is here once for each, and only that one has the quirk.
@@ -84,7 +84,7 @@ fn only_if(applies: Bool, quirk: Quirk) -> Quirk {
 
 // Returns all that the call writes, to a sink that has room for `room` bytes.
 fn run(call: Call, quirk: Quirk, room: Int = Int.max_value()) -> List<u8> {
-  encoded = Encoded.new(Code.new(5, 2, 3, block_size: 3), noise(37))
+  encoded = three_stripes()
   repair = encoded.plan(4, [1, 2, 3])
   slivers = encoded.slivers(repair)
   ledgers = Archive.new(encoded).original_ledgers
@@ -258,7 +258,7 @@ test "nothing is asked for past the end of a share, a sliver or a ledger" {
 }
 
 test "a salvage stops if its report fails" {
-  encoded = Encoded.new(Code.new(5, 2, 3, block_size: 3), noise(37))
+  encoded = three_stripes()
   expect regenerating.salvage(
     encoded.manifest,
     [3, 4],
@@ -270,7 +270,7 @@ test "a salvage stops if its report fails" {
 }
 
 test "a fetch stops if its report fails" {
-  encoded = Encoded.new(Code.new(5, 2, 3, block_size: 3), noise(37))
+  encoded = three_stripes()
   expect regenerating.fetch(
     encoded.manifest,
     [3, 4],

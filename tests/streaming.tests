@@ -33,11 +33,11 @@ fn metered(bytes: [u8], at: Int, edit into: [u8]) -> Int {
   count
 }
 
-// It has 50 stripes, each with 20 bytes of data, 12 of each share and 4 of each sliver.
-fn sample() -> Encoded { Encoded.new(Code.new(5, 2, 3, block_size: 4), noise(1000)) }
+// Each stripe has 20 bytes of data, 12 of each share and 4 of each sliver.
+fn fifty_stripes() -> Encoded { Encoded.new(Code.new(5, 2, 3, block_size: 4), noise(1000)) }
 
 test "encoding holds one stripe at a time" {
-  encoded = sample()
+  encoded = fifty_stripes()
   _ = regenerating.encode(
     encoded.manifest.code,
     (at, edit into) => metered(encoded.collection, at, edit into),
@@ -47,7 +47,7 @@ test "encoding holds one stripe at a time" {
 }
 
 test "restoring holds one stripe at a time" {
-  encoded = sample()
+  encoded = fifty_stripes()
   regenerating.restore(
     encoded.manifest,
     [3, 4],
@@ -58,7 +58,7 @@ test "restoring holds one stripe at a time" {
 }
 
 test "a helper holds one stripe at a time" {
-  encoded = sample()
+  encoded = fifty_stripes()
   regenerating.make_sliver(
     encoded.manifest,
     3,
@@ -70,7 +70,7 @@ test "a helper holds one stripe at a time" {
 }
 
 test "the newcomer holds one stripe at a time, and downloads as much as it writes" {
-  encoded = sample()
+  encoded = fifty_stripes()
   repair = encoded.plan(4, [1, 2, 3])
   slivers = encoded.slivers(repair)
   regenerating.rebuild(

@@ -1,7 +1,7 @@
 // An encoded collection whose libraries have made their ledgers, and whose disks may then rot.
 import random
 import regenerating { Code, Flaw, Manifest, Repair }
-import ./encoded_collections { Encoded, any_encoded, read_at }
+import ./encoded_collections { Encoded, any_encoded, five_stripes, read_at }
 
 // A share, a ledger or a sliver. Reading it fails the test if a call goes back.
 pub data File {
@@ -56,11 +56,8 @@ pub fn Archive.new(original: Encoded) -> Archive {
   archive
 }
 
-// A share has four stripes of 1,024 bytes, and one of 352.
-pub fn sample() -> Archive {
-  collection = List.filled_by(10_000, at => u8(at % 251))
-  Archive.new(Encoded.new(Code.new(6, 3, 4, block_size: 256), collection))
-}
+// Nothing has rotted yet. A share has four stripes of 1,024 bytes, and one of 352.
+pub fn five_stripe_archive() -> Archive { Archive.new(five_stripes()) }
 
 fn Archive.rewind(edit self) {
   for edit file in @shares { (file.position, file.asked) = (0, []) }

@@ -28,6 +28,14 @@ pub fn noise(size: Size) -> List<u8> {
   rng.bytes(size)
 }
 
+// It's small enough to damage at every byte. A share has two stripes of 9 bytes, and one of 6.
+pub fn three_stripes() -> Encoded { Encoded.new(Code.new(5, 2, 3, block_size: 3), noise(37)) }
+
+// Byte i is i mod 251. A full stripe holds 2,304 bytes of it.
+pub fn five_stripes() -> Encoded {
+  Encoded.new(Code.new(6, 3, 4, block_size: 256), List.filled_by(10_000, at => u8(at % 251)))
+}
+
 // Any code of up to 12 libraries, with up to three stripes of data. Some have blocks that are wide
 // enough for vectors.
 pub fn any_encoded(edit rng: random.Rng) -> Encoded {
