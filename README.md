@@ -175,39 +175,11 @@ These are GB/s on one core of a Xeon with AVX-512, from bench/main.stet on 1 GiB
 Auditing runs at about three quarters of a sliver's speed, and making a ledger, which reads the share twice, at half of that. Salvaging is about as fast as restoring, and fetching a long range is a little faster. Both solve their equations again whenever a stripe comes from other libraries than the one before. If that happens at every stripe, the codes above lose little, but a salvage of (256, 128, 200) ran at half its speed, and (6, 3, 4) with blocks of 256 at a third.
 
 ## The format
-With k for `needed` and d for `helpers`, the collection is cut into stripes of B = k(k + 1)/2 + k(d − k) blocks. The last stripe has the narrowest blocks that hold what's left, and is padded with zeros. A stripe's blocks fill the first k rows of a symmetric d × d matrix M, each from its diagonal on, and the remaining corner is zero.
-
-Library i, counting from 0, stores the d blocks of w(i)·M for each stripe, with no header. Its sliver for library f has the one block w(i)·M·w(f) for each. Arithmetic is on bytes, in GF(2⁸) modulo 0x11d. Entry j of w(i) is the value at i of the lowest polynomial that's 1 at j and 0 at the other points below k, or below d if j ≥ k. So the first k shares hold the data as it is.
-
-The manifest has two checksums of the collection and of each share: a CRC-32C, and under `hashes` an XXH64 with seed 0, whose bytes are saved high first, in base64.
-
-A saved manifest's `check` is another XXH64 with seed 0, saved in the same way: standard base64, with padding. It's the hash of these values, 8 bytes each, with nothing between them:
-1. The numbers, each as an unsigned integer with its high byte first: the `code`'s `libraries`, `needed`, `helpers` and `block_size`, then `size`, `checksum`, and each of `share_checksums` in order.
-2. The `hashes`, decoded from base64: `collection`, and then each of `shares` in order.
-
-Every field is required, and each list has one item for each library. Spacing, the order of fields and unknown fields don't matter. This is the manifest of an empty collection:
-
-    {"code":{"libraries":3,"needed":1,"helpers":2,"block_size":4},
-     "size":0,"checksum":0,"share_checksums":[0,0,0],
-     "hashes":{"collection":"70bbN1HY6Zk=","shares":["70bbN1HY6Zk=","70bbN1HY6Zk=","70bbN1HY6Zk="]},
-     "check":"DjhAa8VXlhk="}
-
-A ledger has a part of 20 bytes for each stripe, in order, with no header. Its numbers are unsigned, with their high bytes first:
-
-| Bytes | What they hold |
-|-|-|
-| 0 to 3 | The CRC-32C of the library's stripe, which is its d blocks |
-| 4 to 11 | The XXH64 of that stripe, with seed 0 |
-| 12 to 19 | The part's *seal*, which is the XXH64, with seed 0, of 36 bytes: the manifest's `check`, the library's number and the stripe's number, at 8 bytes each, and then bytes 0 to 11 of the part |
-
-A part is sound if it's all there and its seal is right. With (3, 1, 1) and blocks of 4, library 2's ledger for the collection "stripes" is these two parts, in hex:
-
-    f69736356622b49e81321f578783948266dbba00
-    899bde698d19875d1ab2e0213372efae600874b9
+[docs/format.md](docs/format.md) gives the exact bytes of shares, slivers, manifests and ledgers.
 
 ## What's proved, and what's tested
 Proved, for every code and every size of collection:
-- **Encoding.** If `encode` succeeds, it has written each library's share of the bytes that it read, in the format above. The manifest has their size and checksums.
+- **Encoding.** If `encode` succeeds, it has written each library's share of the bytes that it read, in the format of docs/format.md. The manifest has their size and checksums.
 - **Exact restore.** If `restore` succeeds on any `needed` shares of a collection, with a manifest of the same code and size, what it has written is that collection.
 - **Identical rebuild.** If `make_sliver` succeeds on a helper's share, it has written the format's sliver. If `rebuild` succeeds on its helpers' slivers, it has written the lost share. Neither this nor exact restore relies on a checksum.
 - **Exact payload.** Each sliver has the manifest's `sliver_size()` bytes, and the ones that `rebuild` reads add up to the size of the lost share. A collection is padded by less than one byte for each block of a stripe.
@@ -236,7 +208,7 @@ Where the proofs stop:
 Also only tested:
 - Shares and slivers match a slow version that has no code in common with the package, for each of 256 libraries. The shares of five large codes match fingerprints from a separate program.
 - Memory doesn't grow with the collection. Each call holds one stripe at a time, allocates as much for 500 stripes as for 2, and stays under 32 MiB on a collection of 4.4 GB. A salvage or a fetch also replaces its equations whenever its libraries change, and a salvage is within that limit when they change at every stripe.
-- Ledgers match a plain version of the format, and the example above matches a separate program.
+- Ledgers match a plain version of the format, and the example in docs/format.md matches a separate program.
 - With shares, ledgers and slivers that have rotted at random, audits, salvages, fetches and patches report, write and fail just as a comparison with the original bytes says they should. They never go back, and salvages, fetches and helpers read no stripe that they don't need, so a later library is only asked for one that the first `needed` can't give.
 - `make_ledger` reads in order, and goes back only once, to the start. It names a share that's short or damaged in either reading.
 - Nothing about the example of mending is proved. With shares and ledgers that have rotted at random, `mend` and `mend_all` end with them as first made, or fail. `mend` patches every stripe that it can, and downloads nothing more if that's enough. `mend_all` succeeds whenever each stripe has `needed` good copies.

@@ -178,7 +178,7 @@ fn lagrange_basis(nodes: Count, node: u8, x: u8) -> u8 {
   field.multiply(above, field.inverse(below))
 }
 
-// The weights as README.md defines them, for claims.
+// The weights as docs/format.md defines them, for claims.
 pub spec fn Code.weights(self, library: Int) -> [u8] {
   opaque
 

@@ -1,4 +1,4 @@
-// What shares and slivers are, as README.md's format has it. This is only for claims.
+// What shares and slivers are, as docs/format.md has it. This is only for claims.
 import ./code as codes { Code, position }
 import ./stripes { sections, stripe_of }
 import ./vectors { dot, entry }

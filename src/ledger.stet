@@ -1,5 +1,5 @@
 // A ledger has a part for each stripe of a share, by which that stripe can be checked alone.
-// README.md gives the format.
+// docs/format.md gives the format.
 import crc
 import xxh
 import ./manifest as manifests { Manifest }

@@ -68,7 +68,7 @@ pub Manifest is StandIn {
 
 pub fn check_of(manifest: Manifest) -> Hash { xxh.xxh64(checked_bytes(manifest)).be_bytes() }
 
-// Every value in the manifest, as README.md lays them out.
+// Every value in the manifest, as docs/format.md lays them out.
 fn checked_bytes(manifest: Manifest) -> List<u8> {
   code = manifest.code
   var bytes = List<u8>()

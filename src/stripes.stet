@@ -1,4 +1,4 @@
-// How a stream is cut into stripes, as README.md's format has it. This is only for claims.
+// How a stream is cut into stripes, as docs/format.md has it. This is only for claims.
 import ./blocks { Blocks }
 import ./vectors { entry, section }
 

@@ -1,6 +1,6 @@
 // Pins the format of codes that are too large for the slow encoder in
 // tests/helpers/plain_format.tests. The fingerprints came from a separate program that followed
-// README.md. If one changes, then shares that are already stored can no longer be read.
+// docs/format.md. If one changes, then shares that are already stored can no longer be read.
 import codec
 import regenerating { Code }
 import sha256

@@ -12,7 +12,7 @@ data Saved { check: [u8; 8] }
 
 Saved is json.Json
 
-// This follows README.md, and has no code in common with the package.
+// This follows docs/format.md, and has no code in common with the package.
 fn plain_ledger(encoded: Encoded, library: Int) -> List<u8> {
   code = encoded.manifest.code
   check = json.decode<Saved>(json.encode(encoded.manifest)).check
@@ -29,7 +29,7 @@ fn plain_ledger(encoded: Encoded, library: Int) -> List<u8> {
   ledger
 }
 
-test "README.md's ledger is the one that a separate program worked out" {
+test "the ledger in docs/format.md is the one that a separate program worked out" {
   archive = Archive.new(Encoded.new(Code.new(3, 1, 1, block_size: 4), "stripes"))
   expect codec.hex(archive.ledgers[2].bytes[..20]) == "f69736356622b49e81321f578783948266dbba00"
   expect codec.hex(archive.ledgers[2].bytes[20..]) == "899bde698d19875d1ab2e0213372efae600874b9"

@@ -124,7 +124,7 @@ test "other spacing, another order of fields and an unknown field aren't damage"
   expect encoded.restore([3, 4, 5]) fails Problem.damaged_share(4)
 }
 
-// Works out a saved manifest's check from README.md's words.
+// Works out a saved manifest's check from the words of docs/format.md.
 fn plain_check(text: Str) -> Text {
   saved = json.parse(text)
   var numbers =
@@ -140,7 +140,7 @@ fn plain_check(text: Str) -> Text {
 }
 
 // Manifests are kept for decades, so a change to this is a change of format.
-test "a manifest's check is worked out as README.md says" (seed: u32) {
+test "a manifest's check is worked out as docs/format.md says" (seed: u32) {
   var rng = random.new(seed)
   saved = json.encode(any_encoded(edit rng).manifest)
   expect json.parse(saved).at("check").text() == plain_check(saved)

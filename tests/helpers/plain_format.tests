@@ -1,4 +1,4 @@
-// Slow shares and slivers that follow the paper and README.md's format, one matrix of bytes at a
+// Slow shares and slivers that follow the paper and docs/format.md, one matrix of bytes at a
 // time. This has no code in common with the package.
 
 // Multiplies two polynomials over bits, and then takes the remainder.
