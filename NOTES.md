@@ -27,5 +27,4 @@ None.
 - A fetch checks its list of libraries before its range, so if both are bad, it names the list.
 - A patch's list of stripes is refused for its first entry that's unknown, the same as the one before, or lower. An empty list reads and writes nothing, but a bad library number is still refused.
 - If a stripe's slivers come out wrong, the example of mending tries it without each helper in turn, but never without two. It keeps the stripes that it has patched even if it then fails, and fills any gap before them with zeros.
-- A block has at least 1 byte.
 - A source that reports a negative count, or more bytes than it had room for, causes a panic.

@@ -25,7 +25,12 @@ try_example() {
   test "$(stet run src/main.stet)" = "$1"
 }
 
-readme_example 1 | try_example "Lots of copies keep stuff safe, but they needn't be whole copies."
-readme_example 2 | try_example "keep stuff safe"
+collection="Lots of copies keep stuff safe, but they needn't be whole copies."
+readme_example 1 | try_example "$collection"
+
+# The second example goes at the end of the first one's main.
+{ readme_example 1 | sed '$d'; echo; readme_example 2; echo '}'; } | try_example "$collection
+keep stuff safe"
+
 sed 's|^import regenerating|import consortium/regenerating|' "$package/demo/mend.stet" |
   try_example "Library 4 is mended, after downloading 12 bytes."
