@@ -85,46 +85,22 @@ demo/main.stet encodes, repairs and restores with real files:
 
     stet build demo/main.stet -o tmp/demo && tmp/demo SPEC.md
 
-## What's proved, and what's tested
-Proved, for every code and every size of collection:
-- **Encoding.** If `encode` succeeds, it has written each library's share of the bytes that it read, in the format of docs/format.md. The manifest has their size and checksums.
-- **Exact restore.** If `restore` succeeds on any `needed` shares of a collection, with a manifest of the same code and size, what it has written is that collection.
-- **Identical rebuild.** If `make_sliver` succeeds on a helper's share, it has written the format's sliver. If `rebuild` succeeds on its helpers' slivers, it has written the lost share. Neither this nor exact restore relies on a checksum.
-- **Exact payload.** Each sliver has the manifest's `sliver_size()` bytes, and the ones that `rebuild` reads add up to the size of the lost share. A collection is padded by less than one byte for each block of a stripe.
-- **Helpers.** `plan_repair` never chooses a dearer helper over an available cheaper one. It lists them cheapest first, and a tie goes to the lower number. It chooses the right number of different, available libraries, and never the lost one. It refuses only a bad library number, a list of costs of the wrong length, or too few available helpers.
-- **Damage.** `restore`, `make_sliver` and `rebuild` never succeed on a short share or sliver. They only succeed if each share that they read or rebuilt, and the collection that was restored, matches the manifest's checksums.
-- **Ledgers.** `make_ledger` writes nothing until a whole reading of the share has matched the manifest. It only writes a ledger's last part if its latest reading is whole, and matches too. That the parts are made from that reading is only tested. The rule for judging a complete copy of a stripe calls it good just when its part of the ledger is sound and has its checksums, and damaged only when that part is sound and has others.
-- **Salvage.** If the copies that it judged good are the ones that were stored, `salvage` only ever writes the start of the collection, even if it goes on to fail. It only succeeds once what it wrote has the manifest's size and checksums. That it tries every listed library before it gives up is only tested.
-- **Exact fetch.** If the copies that it judged good are the ones that were stored, `fetch` only ever writes the start of the range, even if it goes on to fail. It only succeeds once it has written the whole range. With a bad list or range, it writes nothing and never succeeds.
-- **What a fetch reads.** The only copies that it checks are the listed libraries' copies of the range's stripes, in order and none twice. With a bad list, or a bad or empty range, it checks none. That it reads nothing else is only tested.
-- **Patches.** A helper only sends a block after judging a listed stripe good. `patch` only writes bytes that have the checksums which it read from its ledger for a listed stripe. If they succeed, each sliver has one block for each listed stripe, and the slivers add up to the bytes written, which is the size of those stripes.
-- **Saved manifests.** A manifest that's saved as JSON reads back as it was. One is only read if its check is the one that its values would be saved with.
-- **Buffers.** No call's buffer of blocks is larger than 1 GiB. `Code.new` accepts exactly the numbers and block sizes that are within the limits above, and every default block size.
-- **The arithmetic.** Bytes follow the laws of a field, the fast loop gives the same sums as plain arithmetic, and the equations for a restore or a repair can always be solved. Solving them never panics, and the arithmetic on a stripe never panics or allocates.
+## What's proved, and what's only tested
+These are proved, for every code and every size of collection:
+- **Encoding follows the format.** If `encode` succeeds, it has written each library's share of the bytes that it read, and the manifest has their size and checksums.
+- **A restore is exact.** If `restore` succeeds on any `needed` shares of a collection, with a manifest of the same code and size, it has written that collection.
+- **A rebuilt share is identical to the lost one.** If `make_sliver` succeeds on a helper's share, it has written the right sliver. If `rebuild` succeeds on such slivers, it has written the lost share, and the slivers add up to exactly that share's size.
+- **The cheapest helpers are chosen.** `plan_repair` never chooses a dearer helper over an available cheaper one.
+- **A result has to match the manifest.** `restore`, `make_sliver` and `rebuild` never succeed on a short share or sliver. They only succeed if each share that they read or rebuilt, and the collection that was restored, matches the manifest's checksums.
+- **Salvages and fetches write no wrong byte,** even if they go on to fail, so long as the copies of stripes that they judged good are the ones that were stored.
 
-The claims are at the top of each call, and src/format.stet defines a share and a sliver for them. The lemmas are in proofs/ and src/. Your own project's first `stet prove` goes over some of them again, which takes up to about 20 seconds. `stet prove deps` proves them all.
+These are only tested:
+- A call gets to the end of good input, without refusing it or panicking.
+- A good copy of a stripe is told from a bad one. Salvages, fetches and patches all rely on that.
+- Memory doesn't grow with the collection.
+- The example of mending, demo/mend.stet, ends with a healthy share and ledger, or fails.
 
-Where the proofs stop:
-- **Telling a good copy from a bad one is only tested,** and salvages, fetches and patches all rely on it. The tests cover what goes into a stripe's checksums and a part's seal, that `make_ledger` writes the right parts, and that a call reads a copy and its part from the right offsets and judges it by the rule above. Nothing that `audit` reports or returns is proved.
-- **A fetch trusts the ledgers alone.** `salvage` ends by checking the whole collection against the manifest, but `fetch` can't. So a fetch can succeed with wrong bytes if a ledger is forged, or is an unfinished one that an earlier version made, or whose share changed while it was being made.
-- "Read" and "written" mean the package's own record of each stream. It's only tested that this is just what your source gave and your sink got, for the right library and offset, that a stream ends only when its source returns 0, and that a failure of your source or sink stops the call.
-- The proofs don't say that a call gets to the end of good input without refusing it or panicking. That's only tested, on every set of libraries in every code of up to 7, random codes of up to 12, and each library of a code of 256. Salvages, fetches and patches are tested on random codes and the largest ones, and salvages also on every set in every code of up to 6.
-- It's only tested that a patch's arithmetic gives the stripe that its ledger expects, and that the stripe is written at the right offset.
-- That a stripe with the right checksums has the right bytes is very likely, but can't be proved.
-- The claims use the package's own multiplication. That its modulus is 0x11d is only tested.
-
-Also only tested:
-- Shares and slivers match a slow version that has no code in common with the package, for each of 256 libraries. The shares of five large codes match fingerprints from a separate program.
-- Memory doesn't grow with the collection. Each call holds one stripe at a time, allocates as much for 500 stripes as for 2, and stays under 32 MiB on a collection of 4.4 GB. A salvage or a fetch also replaces its equations whenever its libraries change, and a salvage is within that limit when they change at every stripe.
-- Ledgers match a plain version of the format, and the example in docs/format.md matches a separate program.
-- With shares, ledgers and slivers that have rotted at random, audits, salvages, fetches and patches report, write and fail just as a comparison with the original bytes says they should. They never go back, and salvages, fetches and helpers read no stripe that they don't need, so a later library is only asked for one that the first `needed` can't give.
-- `make_ledger` reads in order, and goes back only once, to the start. It names a share that's short or damaged in either reading.
-- Nothing about the example of mending is proved. With shares and ledgers that have rotted at random, `mend` and `mend_all` end with them as first made, or fail. `mend` patches every stripe that it can, and downloads nothing more if that's enough. `mend_all` succeeds whenever each stripe has `needed` good copies.
-- A fetch that's refused names the right `Problem`, and for a range, the collection's size.
-- A damaged, stale or mislabeled share or sliver is noticed, and the right `Problem` is reported, even if the collection's pages end with checksums of their own.
-- A saved manifest's check is worked out as the format says, and covers every value. A manifest with a part that's missing or changed is refused, and one with any bit flipped is refused or reads back the same.
-
-Checked on every call: the checksums, which catch accidents but don't stop a forger, and the count that a source returns. A saved manifest's own check is compared whenever it's read, and doesn't stop a forger either. Some indexes and sums keep their run-time guards.
+The checksums are compared on every call. They catch accidents, but don't stop a forger. [The last section](#the-proofs-and-tests-in-detail) has the smaller guarantees, and says just where the proofs stop.
 
 ## Surviving bit rot
 One flipped bit is enough for `restore` and `make_sliver` to refuse a whole share. With ledgers, it only costs that stripe. `audit` finds a library's damaged stripes, and `patch` mends them by downloading just their size. `salvage` restores a collection from shares that have rotted, by taking each stripe from libraries at which it's good.
@@ -166,6 +142,39 @@ Large codes can be much slower in two places:
 - The last stripe's blocks needn't be a multiple of 256, even by default. With (256, 128, 200) and 8.9 MB, fetching 1,000 bytes from the last libraries took 0.02 s at the start, and 0.8 s at the end.
 - A salvage or a fetch that keeps changing libraries has to solve its equations again each time. With every other stripe missing at one library, a salvage of (256, 2, 255) fell from 3.1 GB/s to 0.33.
 
-## Where to read more
+## The other pages
 - [docs/calls.md](docs/calls.md) has the finer points of each call, and says what to do when helpers run out. If an earlier version made your ledgers, read its section on ledgers.
 - [docs/format.md](docs/format.md) gives the exact bytes of shares, slivers, manifests and ledgers.
+
+## The proofs and tests in detail
+The claims are at the top of each call, and src/format.stet defines a share and a sliver for them. The lemmas are in proofs/ and src/. Your own project's first `stet prove` goes over some of them again, which takes up to about 20 seconds. `stet prove deps` proves them all.
+
+**Sources and sinks.** In the proofs, "read" and "written" mean the package's own record of each stream. It's only tested that this is just what your source gave and your sink got, for the right library and offset. It's also only tested that a stream ends only when its source returns 0, and that a failure of your source or sink stops the call. The count that a source returns is checked on every call.
+
+**Shares and slivers.** The proofs of a restore and a rebuild don't rely on a checksum. It's proved that each sliver has the manifest's `sliver_size()` bytes, and that a collection is padded by less than one byte for each block of a stripe. The tests compare shares and slivers with a slow version that has no code in common with the package, for each of 256 libraries. They also compare the shares of five large codes with fingerprints from a separate program.
+
+**Good input.** The calls are tested on every set of libraries in every code of up to 7, random codes of up to 12, and each library of a code of 256. Salvages, fetches and patches are tested on random codes and the largest ones, and salvages also on every set in every code of up to 6. Some indexes and sums keep their run-time guards.
+
+**Bad input.** It's only tested that a damaged, stale or mislabeled share or sliver is noticed, with the right `Problem`, even if the collection's pages end with checksums of their own. With shares, ledgers and slivers that have rotted at random, audits, salvages, fetches and patches report, write and fail just as a comparison with the original bytes says they should. In those tests they never go back, and salvages, fetches and helpers read no stripe that they don't need. That a stripe with the right checksums has the right bytes is very likely, but can't be proved.
+
+**Helpers.** It's proved that `plan_repair` chooses the right number of different, available libraries, and never the lost one. It lists them cheapest first, and a tie goes to the lower number. It refuses only a bad library number, a list of costs of the wrong length, or too few available helpers.
+
+**Making a ledger.** It's proved that `make_ledger` writes nothing until a whole reading of the share has matched the manifest. It only writes a ledger's last part if its latest reading is whole, and matches too. It's only tested that the parts are made from that reading, that it reads in order and goes back just once, to the start, and that it names a share that's short or damaged in either reading. Ledgers match a plain version of the format, and the example in docs/format.md matches a separate program.
+
+**Judging a stripe.** It's proved that the rule for a complete copy calls it good just when its part of the ledger is sound and has its checksums, and damaged only when that part is sound and has others. It's only tested that the right bytes go into those checksums and a part's seal, and that a call reads a copy and its part from the right offsets and applies that rule. Nothing that `audit` reports or returns is proved.
+
+**Salvaging.** It's proved that `salvage` only succeeds once what it wrote has the manifest's size and checksums. If the copies that it judged good are the stored ones, it only ever writes the start of the collection. That it tries every listed library before it gives up is only tested.
+
+**Fetching.** It's proved that `fetch` only succeeds once it has written the whole range. If the copies that it judged good are the stored ones, it only ever writes the start of that range. The only copies that it checks are the listed libraries' copies of the range's stripes, in order and none twice, and for an empty range it checks none. With a bad list or range, it checks none, writes nothing and never succeeds. It's only tested that it reads nothing else, and that a refusal names the right `Problem` and, for a range, the collection's size.
+
+A fetch trusts the ledgers alone, since it can't end by checking the whole collection as a salvage does. So it can succeed with wrong bytes if a ledger is forged. That's also possible with an unfinished ledger, if an earlier version made it or its share changed while it was being made.
+
+**Patching.** It's proved that a helper only sends a block after judging a listed stripe good, and that `patch` only writes bytes that have the checksums which it read from its ledger for a listed stripe. If they succeed, each sliver has one block for each listed stripe, and the slivers add up to the bytes written, which is the size of those stripes. It's only tested that the arithmetic gives the stripe that the ledger expects, and that the stripe is written at the right offset.
+
+**The example of mending.** Nothing about it is proved. In tests with random rot, `mend` and `mend_all` end with the shares and ledgers as first made, or fail. `mend` patches every stripe that it can, and downloads nothing more if that's enough. `mend_all` succeeds whenever each stripe has `needed` good copies.
+
+**Saved manifests.** It's proved that a manifest that's saved as JSON reads back as it was, and that one is only read if its check is the one that its values would be saved with. That check doesn't stop a forger. It's only tested that it's worked out as the format says, and covers every value. In the tests, a manifest with a part that's missing or changed is refused, and one with any bit flipped is refused or reads back the same.
+
+**Memory.** It's proved that no call's buffer of blocks is larger than 1 GiB. `Code.new` accepts every default block size, and otherwise exactly the numbers and block sizes that are within the limits above and in docs/calls.md. It's only tested that each call holds one stripe at a time, allocates as much for 500 stripes as for 2, and stays under 32 MiB on a collection of 4.4 GB. A salvage or a fetch also replaces its equations whenever its libraries change, and a salvage is within that limit when they change at every stripe.
+
+**The arithmetic.** It's proved that bytes follow the laws of a field, that the fast loop gives the same sums as plain arithmetic, and that the equations for a restore or a repair can always be solved. Solving them never panics, and the arithmetic on a stripe never panics or allocates. The claims use the package's own multiplication, and it's only tested that its modulus is 0x11d.
