@@ -21,8 +21,6 @@ proof fn stripes_cover(manifest: Manifest, stripe: Int) {
   claim (stripe < manifest.stripe_count()) == (stripe * data_per_stripe(code) < manifest.size)
 
   prove (stripe < manifest.stripe_count()) == (stripe * code.block_size < manifest.sliver_size())
-  prove (stripe * code.block_size < manifest.sliver_size())
-    == (stripe * code.block_size * code.data_blocks() < manifest.size)
 }
 
 // Stripes hold the collection's bytes in order.
